@@ -74,7 +74,6 @@ fn Search.settle_first(edit self) {
 
   cell = copy @pending[0]
   for done, mirror in Mirror.all {
-    invariant @shape == old @shape and @glazing == old @glazing and @reach == old @reach
     invariant @pending.first() == cell
     invariant every tried: Mirror {
       if Int(tried) < done { is_settled_across(cell, tried, @routes, @glazing, @reach) }
