@@ -8,7 +8,7 @@ part proofs/tiling
 pub type Reach = Int where 1 <= it <= 1000
 
 // The mirrors that the light bounces off, in order, and what they add up to.
-pub data Route { bounces: List<Mirror> = [], delay: Int = 0, tint: Int = 0 }
+pub data Route { bounces: List<Mirror> = [], delay: Size = 0, tint: Int = 0 }
 
 pub fn tile(shape: Shape, glazing: Glazing, reach: Reach) -> Map<Cell, Route> {
   // No place has two cells.

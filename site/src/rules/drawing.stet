@@ -1,0 +1,85 @@
+// What the person has drawn and when, and how much of it a late copy shows.
+
+// This keeps a repaint to a few seconds at worst, and a link to about 50 KB.
+pub const max_marks = 12_000
+
+// The hue is an angle on the OKLCH color wheel, where equal turns look about equal.
+pub table Ink | label: Str | hue: Int {
+  rose        | "Rose"     | 0
+  ember       | "Ember"    | 45
+  gold        | "Gold"     | 90
+  leaf        | "Leaf"     | 145
+  lagoon      | "Lagoon"   | 195
+  sky         | "Sky"      | 250
+  violet      | "Violet"   | 305
+}
+
+pub table Brush | label: Str | width: F64 {
+  fine          | "Fine"     | 0.012
+  medium        | "Medium"   | 0.028
+  bold          | "Bold"     | 0.06
+}
+
+pub data Pen { ink: Ink = :gold, brush: Brush = :medium }
+
+// A position is counted in thousandths of the triangle's side, from the middle of the screen.
+pub type Coordinate = Int where -50_000 <= it <= 50_000
+
+// The clock runs only while something moves, so no drawing comes near this limit of 200 days.
+pub type Frame = Int where 0 <= it <= 1 << 30
+
+pub type Touch = down | move | up
+
+// A mark is kept where the hand made it, even outside the chamber. It's folded in when it's
+// painted, so a change of shape loses nothing.
+pub data Mark { x: Coordinate, y: Coordinate, frame: Frame, touch: Touch, pen: Pen }
+
+pub type Drawing { pub readonly marks: List<Mark> }
+  claim @marks.size <= max_marks
+  claim every later in 0..@marks.size {
+    every earlier in 0..later { @marks[earlier].frame <= @marks[later].frame }
+  }
+
+pub fn Drawing.new() -> Drawing { Drawing { marks: [] } }
+
+pub fn Drawing.is_empty(self) -> Bool { @marks.is_empty() }
+
+pub fn Drawing.is_full(self) -> Bool { @marks.size == max_marks }
+
+pub fn Drawing.last_frame(self) -> Frame { @marks.last()?.frame else 0 }
+
+// Returns false if there's no room for the mark, or it's older than the last one.
+pub fn Drawing.add(edit self, mark: Mark) -> ignorable Bool {
+  claim result
+    == (old @marks.size < max_marks and every other in old @marks { other.frame <= mark.frame })
+  claim @marks == if result { old @marks + [mark] } else { old @marks }
+
+  if @is_full() or mark.frame < @last_frame() { return false }
+  @marks.push(mark)
+  true
+}
+
+// How many of the marks a copy shows at `frame`, if it runs `delay` frames late.
+pub fn Drawing.count_shown(self, frame: Int, delay: Size) -> Size {
+  claim result <= @marks.size
+  claim every i, mark in @marks { (i < result) == (mark.frame + delay <= frame) }
+
+  @marks.partition_point(mark => mark.frame + delay <= frame)
+}
+
+// The frame at which the slowest of the copies gets the last mark.
+pub fn Drawing.caught_up_at(self, delays: [Size]) -> Int {
+  // From then on every copy shows the whole drawing, so they all have the same shapes.
+  claim every frame: Int {
+    if frame >= result {
+      every delay in delays { @count_shown(frame, delay) == @marks.size }
+    }
+  }
+
+  // It's the first such frame.
+  claim if not @is_empty() and not delays.is_empty() {
+    any delay in delays { @count_shown(result - 1, delay) < @marks.size }
+  }
+
+  @last_frame() + (delays.max() else 0)
+}
