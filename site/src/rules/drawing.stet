@@ -23,7 +23,10 @@ pub table Brush | label: Str | width: F64 {
 pub data Pen { ink: Ink = :gold, brush: Brush = :medium }
 
 // A position is counted in thousandths of the triangle's side, from the middle of the screen.
-pub type Coordinate = Int where -50_000 <= it <= 50_000
+pub type Coordinate = Int where -farthest <= it <= farthest
+
+// No screen shows this far, at any zoom.
+pub const farthest = 15_000
 
 // The clock runs only while something moves, so no drawing comes near this limit of 200 days.
 pub type Frame = Int where 0 <= it <= 1 << 30
