@@ -1,0 +1,12 @@
+import ./geometry/layout { Zoom }
+import ./rules/cell { Shape }
+import ./rules/drawing { Drawing }
+import ./rules/mirror { Glass, Glazing }
+
+// All that a person has made: the kaleidoscope, and what's drawn in it.
+pub data Pattern {
+  shape: Shape = :triangle,
+  zoom: Zoom = 100,
+  glazing: Glazing = Glazing { a: Glass { delay: 24, tint: -40 }, b: Glass { tint: -10 } },
+  drawing: Drawing = Drawing(),
+}

@@ -1,0 +1,34 @@
+// Turns the pointer's events on the stage into strokes.
+import ./studio
+import ../geometry/vector { Vector }
+
+// A move of fewer pixels than this is a tremor, and makes no mark.
+const least_step = 3.0
+
+// The pointer that's drawing, and where it made its last mark. Any other pointer is ignored.
+data Stroke { pointer: Int, tip: Vector }
+
+var stroke: Stroke? = none
+
+pub fn press(event: PointerEvent) {
+  if event.button != 0 or @stroke is not none { return }
+  tip = studio.viewport.to_plane(event.x, event.y)
+  @stroke = Stroke { pointer: event.id, tip }
+  studio.add_mark(tip, :down)
+}
+
+pub fn move(event: PointerEvent) {
+  Stroke { pointer, tip } = @stroke else return
+  point = studio.viewport.to_plane(event.x, event.y)
+  if event.id != pointer or (point - tip).length() * studio.viewport.scale() < least_step { return }
+  @stroke = Stroke { pointer, tip: point }
+  studio.add_mark(point, :move)
+}
+
+// A canceled touch has no position, so a stroke always ends at its last mark.
+pub fn release(event: PointerEvent) {
+  Stroke { pointer, tip } = @stroke else return
+  if event.id != pointer { return }
+  @stroke = none
+  studio.add_mark(tip, :up)
+}

@@ -1,0 +1,30 @@
+// The pattern that's being made, and the ways to change it.
+import ./playback
+import ../geometry/dab
+import ../geometry/layout { Layout, Viewport }
+import ../geometry/vector { Vector }
+import ../pattern { Pattern }
+import ../rules/drawing { Mark, Pen, Touch }
+
+pub var pattern = Pattern {}
+pub var pen = Pen {}
+var stage_size = (960.0, 800.0)
+
+// Each of these is a live value of its own, so that a new mark doesn't lay the cells out again.
+pub live shape = @pattern.shape
+pub live glazing = @pattern.glazing
+pub live viewport = Viewport { width: @stage_size.0, height: @stage_size.1, zoom: @pattern.zoom }
+pub live cells = Layout(@shape, @glazing, @viewport)
+
+pub fn resize(width: F64, height: F64) { @stage_size = (max(width, 1.0), max(height, 1.0)) }
+
+pub fn add_mark(point: Vector, touch: Touch) {
+  frame = playback.record()
+  @pattern.drawing.add(Mark {
+    x: dab.coordinate(point.x),
+    y: dab.coordinate(point.y),
+    frame,
+    touch,
+    pen: @pen,
+  })
+}

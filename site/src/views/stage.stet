@@ -1,0 +1,44 @@
+// The canvas that the person draws on.
+import browser
+import ../paint/painter { Painter }
+import ../paint/scene { Scene }
+import ../state/hand
+import ../state/playback
+import ../state/studio
+
+// A denser screen would cost more to paint than anyone could see.
+const greatest_density = 2.0
+
+live current_scene = Scene {
+  layout: studio.cells,
+  drawing: studio.pattern.drawing,
+  frame: playback.frame,
+}
+
+fn measure(canvas: HTMLCanvasElement) {
+  box = canvas.get_bounding_client_rect()
+  studio.resize(box.width, box.height)
+}
+
+fn keep_painted(canvas: HTMLCanvasElement) {
+  measure(canvas)
+  ResizeObserver(_ => measure(canvas)).observe(canvas)
+  var painter = Painter(canvas)
+  loop {
+    shown = @current_scene
+    await painter.paint(shown, min(window.device_pixel_ratio, greatest_density))
+    await until @current_scene != shown
+  }
+}
+
+pub view Stage() {
+  <canvas
+    role="img"
+    aria-label="A kaleidoscope of {studio.cells.reflections.size} cells"
+    on.mount={await keep_painted(element)}
+    on.pointerdown={hand.press(event)}
+    on.pointermove={hand.move(event)}
+    on.pointerup={hand.release(event)}
+    on.pointercancel={hand.release(event)}
+  ></canvas>
+}
