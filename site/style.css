@@ -10,7 +10,7 @@ main {
 .stage {
   position: relative;
   overflow: hidden;
-  background: #090812;
+  background: #0a0918;
 }
 
 .stage canvas {

@@ -4,17 +4,39 @@ import ./colors
 import ./ink_layer { InkLayer }
 import ./scene { Scene }
 import ./sheet { Sheet }
+import ./sparks
 
-pub type Painter { sheet: Sheet, ink: InkLayer }
+// The glow is a small, blurred picture of the ink, with this many pixels to a unit of the plane.
+const glow_scale = 40.0
+
+pub type Painter { sheet: Sheet, ink: InkLayer, glow: Sheet }
 
 pub fn Painter.new(canvas: HTMLCanvasElement) -> Painter {
-  Painter { sheet: Sheet.on(canvas), ink: InkLayer() }
+  Painter { sheet: Sheet.on(canvas), ink: InkLayer(), glow: Sheet.offscreen() }
 }
 
 // The canvas keeps its last picture until the ink is ready, so a long repaint doesn't flicker.
 pub fn Painter.paint(edit self, scene: Scene, density: F64) {
   await @ink.paint(scene, density)
-  @sheet.reset(scene.layout.viewport, density)
-  @sheet.flood(colors.night)
+  viewport = scene.layout.viewport
+
+  @glow.reset(viewport, glow_scale / viewport.scale())
+  @glow.context.filter = "blur(2px)"
+  @glow.cover_with(@ink.sheet, 1.0, :source_over)
+
+  @sheet.reset(viewport, density)
+  paint_glass(@sheet, scene)
+  @sheet.cover_with(@glow, 0.7, :lighter)
   @sheet.cover_with(@ink.sheet, 1.0, :source_over)
+  sparks.paint(@sheet, scene, @ink.dabs)
+}
+
+// Each cell has its own tint, and lights up as the wave goes through it.
+fn paint_glass(sheet: Sheet, scene: Scene) {
+  sheet.flood(colors.night)
+  for reflection in scene.layout.reflections {
+    sheet.context.fill_style = colors.glass(reflection.route.tint, scene.freshness(reflection))
+    sheet.begin_path(reflection.outline)
+    sheet.context.fill()
+  }
 }

@@ -1,5 +1,6 @@
 // A canvas that's drawn on in the plane's units.
 import browser
+import math { tau }
 import ../geometry/layout { Viewport }
 import ../geometry/plane { Placement }
 import ../geometry/vector { Vector }
@@ -45,6 +46,12 @@ pub fn Sheet.extend_path(self, points: [Vector]) {
   first = points.first() else return
   @context.move_to(first.x, first.y)
   for point in points[1..] { @context.line_to(point.x, point.y) }
+}
+
+pub fn Sheet.fill_circle(self, center: Vector, radius: F64) {
+  @context.begin_path()
+  @context.arc(center.x, center.y, radius, 0, tau)
+  @context.fill()
 }
 
 // Stretches another sheet over all of this one.

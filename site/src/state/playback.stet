@@ -1,5 +1,6 @@
 // The clock. It stops once every copy has caught up, so a replay skips the time spent thinking.
 import ./studio
+import ../paint/scene
 import ../rules/drawing { Frame }
 import ../rules/mirror { frames_per_second }
 
@@ -8,12 +9,7 @@ const longest_gap_ms = 100.0
 
 var playhead = 0
 
-pub live last_frame = if studio.pattern.drawing.is_empty() {
-  0
-} else {
-  studio.pattern.drawing.caught_up_at(studio.cells.delays())
-}
-
+pub live last_frame = scene.final_frame(studio.pattern.drawing, studio.cells)
 pub live frame = min(@playhead, @last_frame)
 pub live is_playing = @frame < @last_frame
 
