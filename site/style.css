@@ -1,16 +1,26 @@
 @import "stet/look";
 
-@palette { color: #f2b84b; gray: cool }
+@palette { color: #ffc861; gray: cool }
+
+/* The canvas's own colors are in src/paint/colors.stet. */
+:root {
+  --night: #0a0918;
+  --panel: #131226;
+  --quick-mirror: #cfd6f2;
+  --slow-mirror: #ffc861;
+  --font-heading: "Iowan Old Style", "Palatino Linotype", Palatino, Georgia, serif;
+}
 
 main {
   display: grid;
-  height: 100dvh;
+  grid-template: "controls stage" 100dvh / 20rem 1fr;
 }
 
 .stage {
+  grid-area: stage;
   position: relative;
   overflow: hidden;
-  background: #0a0918;
+  background: var(--night);
 }
 
 .stage canvas {
@@ -19,4 +29,86 @@ main {
   height: 100%;
   cursor: crosshair;
   touch-action: none;
+  user-select: none;
+}
+
+aside {
+  grid-area: controls;
+  display: flex;
+  flex-direction: column;
+  gap: 1.25rem;
+  padding: 1.25rem;
+  overflow-y: auto;
+  background: var(--panel);
+}
+
+aside section {
+  display: grid;
+  gap: 0.65rem;
+}
+
+h1 {
+  font-size: 1.6rem;
+  font-weight: 500;
+  line-height: 1.1;
+}
+
+/* The title lags too. */
+h1 span {
+  display: block;
+  color: var(--slow-mirror);
+  font-style: italic;
+  text-shadow: 0.14em 0 #ff8a6b59, 0.28em 0 #e77fe033;
+}
+
+aside h2 {
+  display: flex;
+  align-items: baseline;
+  justify-content: space-between;
+  font: 600 0.875rem var(--font-sans);
+}
+
+aside h2 small {
+  color: var(--muted-foreground);
+  font-size: 0.75rem;
+  font-weight: 400;
+}
+
+input[type="range"] {
+  appearance: none;
+  width: 100%;
+  min-width: 0;
+  height: 1.5rem;
+  min-height: 0;
+  margin: 0;
+  background: var(--track, linear-gradient(#ffffff38, #ffffff38)) center / 100% 4px no-repeat;
+  cursor: pointer;
+}
+
+input[type="range"]::-webkit-slider-thumb {
+  appearance: none;
+  width: 1rem;
+  height: 1rem;
+  border-radius: 50%;
+  background: var(--foreground);
+}
+
+input[type="range"]::-moz-range-thumb {
+  border: 0;
+  background: var(--foreground);
+}
+
+/* A phone has the stage on top, and the controls scroll under it. */
+@media (width < 44rem) and (orientation: portrait) {
+  main {
+    grid-template: "stage" 60dvh "controls" 40dvh / 100%;
+  }
+
+  h1 {
+    font-size: 1.2rem;
+  }
+
+  h1 span {
+    display: inline;
+  }
 }

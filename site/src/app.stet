@@ -1,8 +1,19 @@
 // A kaleidoscope whose mirrors can be slow. README.md has a map of the files.
+import widgets/tooltips
+import ./views/mirror_controls { MirrorControls }
+import ./views/pen_picker { PenPicker }
+import ./views/shape_picker { ShapePicker }
 import ./views/stage { Stage }
 
 view Page() {
   <main class="dark">
     <div class="stage"><Stage/></div>
+    <aside aria-label="Controls">
+      <h1>"The Kaleidoscope " <span>"That Lags"</span></h1>
+      <ShapePicker/>
+      <MirrorControls/>
+      <PenPicker/>
+    </aside>
+    <tooltips.Tooltips/>
   </main>
 }

@@ -1,5 +1,5 @@
-import test_tabs { css, open_tab, wait }
-import ./helpers { Spot, draw, finger_down, finger_move, has_ink, point_at }
+import test_tabs { css, open_tab, role, wait }
+import ./helpers { Spot, color_at, draw, finger_down, finger_move, has_ink, point_at }
 
 with test_tabs
 
@@ -49,4 +49,75 @@ test "a second finger doesn't disturb a stroke, and an interrupted touch ends it
   wait(1s)
   expect has_ink(tab, (-10.0, 30.0)) and has_ink(tab, (50.0, 30.0))
   expect not has_ink(tab, (0.0, -30.0)) and not has_ink(tab, (25.0, 30.0))
+}
+
+test "a square has four mirrors, and a wedge has two and keeps its petals" {
+  tab = open_tab("/")
+  expect tab.texts(css(".letter")) == ["A", "B", "C"]
+  tab.click("Square")
+  expect tab.texts(css(".letter")) == ["A", "B", "C", "D"]
+  expect tab.is_visible(role(:img, "A kaleidoscope of 49 cells"))
+  tab.click("Wedge")
+  tab.type("Petals", "5")
+  tab.click("Triangle")
+  tab.click("Wedge")
+  expect tab.texts(css(".letter")) == ["A", "B"]
+  expect tab.is_visible(role(:img, "A kaleidoscope of 10 cells"))
+}
+
+test "a drawing stays where it is when the shape changes, and grows with the size" {
+  tab = open_tab("/")
+  draw(tab, [drop])
+  tab.click("Square")
+  wait(1s)
+  expect has_ink(tab, drop) and has_ink(tab, (134.0, 20.0)) and not has_ink(tab, in_c)
+  tab.type("Size", "200")
+  wait(100ms)
+  expect has_ink(tab, (20.0, 40.0)) and not has_ink(tab, drop)
+}
+
+test "slowing a mirror shows the ripple again" {
+  tab = open_tab("/")
+  draw(tab, [drop])
+  wait(1s)
+  tab.type("Delay of mirror C", "60")
+  tab.press("tab")
+  wait(800ms)
+  expect has_ink(tab, in_a) and not has_ink(tab, in_c)
+  wait(400ms)
+  expect has_ink(tab, in_c)
+  expect tab.texts(css(".mirror .reading"))
+    == ["24 frames", "−40°", "0 frames", "−10°", "60 frames", "0°"]
+}
+
+test "tints add up along a copy's bounces" {
+  tab = open_tab("/")
+  tab.click("Square")
+  tab.type("Delay of mirror A", "0")
+  tab.type("Tint of mirror A", "15")
+  tab.type("Tint of mirror C", "45")
+  tab.click("Rose")
+  draw(tab, [(0.0, -30.0)])
+  tab.click("Ember")
+  draw(tab, [(0.0, 30.0)])
+  wait(1s)
+
+  // Ember is 45 degrees on from rose, so rose's image in C is the color of ember.
+  expect color_at(tab, (144.0, -30.0)) == color_at(tab, (0.0, 30.0))
+  expect color_at(tab, (0.0, -30.0)) != color_at(tab, (0.0, 30.0))
+
+  // Rose after C, A and C again is 105 degrees on, as is ember after A and C.
+  expect color_at(tab, (432.0, -30.0)) == color_at(tab, (-288.0, 30.0))
+  expect color_at(tab, (432.0, -30.0)) != color_at(tab, (144.0, -30.0))
+}
+
+test "a bold brush is wider than a fine one" {
+  tab = open_tab("/")
+  tab.click("Bold")
+  draw(tab, [(-30.0, 20.0)])
+  tab.click("Fine")
+  draw(tab, [(30.0, 20.0)])
+  wait(1s)
+  expect has_ink(tab, (-30.0, 31.0))
+  expect has_ink(tab, (30.0, 20.0)) and not has_ink(tab, (30.0, 25.0))
 }

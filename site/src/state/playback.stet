@@ -7,6 +7,9 @@ import ../rules/mirror { frames_per_second }
 // A hidden tab gets no frames, so a longer gap than this counts as this.
 const longest_gap_ms = 100.0
 
+// A change to the mirrors is shown off on this much of the end of the drawing.
+const preview_frames = 4 * frames_per_second
+
 var playhead = 0
 
 pub live last_frame = scene.final_frame(studio.pattern.drawing, studio.cells)
@@ -17,6 +20,10 @@ pub live is_playing = @frame < @last_frame
 pub fn record() -> Frame {
   @playhead = max(@frame, studio.pattern.drawing.last_frame())
   @playhead
+}
+
+pub fn preview() {
+  @playhead = max(studio.pattern.drawing.last_frame() - preview_frames, 0)
 }
 
 task run_clock {

@@ -1,0 +1,37 @@
+import ../rules/drawing { Brush, Ink }
+import ../state/studio
+
+pub view PenPicker() {
+  <section aria-labelledby="pen-title">
+    <h2 id="pen-title">"Pen"</h2>
+    <div class="pens">
+      <div role="radiogroup" aria-label="Ink">
+        for ink in Ink.all {
+          <input
+            type="radio"
+            name="ink"
+            aria-label={ink.label}
+            data-tip={ink.label}
+            style.--hue={ink.hue}
+            checked={studio.pen.ink == ink}
+            on.change={studio.set_ink(ink)}
+          />
+        }
+      </div>
+      <div role="radiogroup" aria-label="Brush" style.--hue={studio.pen.ink.hue}>
+        for brush in Brush.all {
+          <input
+            type="radio"
+            name="brush"
+            class="brush"
+            aria-label={brush.label}
+            data-tip={brush.label}
+            style.--radius="{brush.width * 130.0}px"
+            checked={studio.pen.brush == brush}
+            on.change={studio.set_brush(brush)}
+          />
+        }
+      </div>
+    </div>
+  </section>
+}
