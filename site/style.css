@@ -6,12 +6,17 @@
 :root {
   --night: #0a0918;
   --panel: #131226;
+  --floating: #131226e6;
   --quick-mirror: #cfd6f2;
   --slow-mirror: #ffc861;
   --font-heading: "Iowan Old Style", "Palatino Linotype", Palatino, Georgia, serif;
 }
 
 main {
+  --secondary: #24233d;
+  --muted: #24233d;
+  --accent: #2e2d4c;
+  --muted-foreground: #a7a8c6;
   display: grid;
   grid-template: "controls stage" 100dvh / 20rem 1fr;
 }
@@ -74,28 +79,20 @@ aside h2 small {
   font-weight: 400;
 }
 
+.switches {
+  display: flex;
+  justify-content: space-between;
+}
+
+.switches label {
+  font-size: 0.8125rem;
+}
+
 input[type="range"] {
-  appearance: none;
   width: 100%;
   min-width: 0;
   height: 1.5rem;
-  min-height: 0;
   margin: 0;
-  background: var(--track, linear-gradient(#ffffff38, #ffffff38)) center / 100% 4px no-repeat;
-  cursor: pointer;
-}
-
-input[type="range"]::-webkit-slider-thumb {
-  appearance: none;
-  width: 1rem;
-  height: 1rem;
-  border-radius: 50%;
-  background: var(--foreground);
-}
-
-input[type="range"]::-moz-range-thumb {
-  border: 0;
-  background: var(--foreground);
 }
 
 /* A phone has the stage on top, and the controls scroll under it. */

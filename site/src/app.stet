@@ -1,18 +1,21 @@
 // A kaleidoscope whose mirrors can be slow. README.md has a map of the files.
 import widgets/tooltips
+import ./views/caption { Caption }
 import ./views/mirror_controls { MirrorControls }
+import ./views/overlay_switches { OverlaySwitches }
 import ./views/pen_picker { PenPicker }
 import ./views/shape_picker { ShapePicker }
 import ./views/stage { Stage }
 
 view Page() {
   <main class="dark">
-    <div class="stage"><Stage/></div>
+    <div class="stage"><Stage/><Caption/></div>
     <aside aria-label="Controls">
       <h1>"The Kaleidoscope " <span>"That Lags"</span></h1>
       <ShapePicker/>
       <MirrorControls/>
       <PenPicker/>
+      <OverlaySwitches/>
     </aside>
     <tooltips.Tooltips/>
   </main>

@@ -1,4 +1,4 @@
-import test_tabs { css, open_tab, role, wait }
+import test_tabs { TestColor, css, open_tab, role, wait }
 import ./helpers { Spot, color_at, draw, finger_down, finger_move, has_ink, point_at }
 
 with test_tabs
@@ -120,4 +120,30 @@ test "a bold brush is wider than a fine one" {
   wait(1s)
   expect has_ink(tab, (-30.0, 31.0))
   expect has_ink(tab, (30.0, 20.0)) and not has_ink(tab, (30.0, 25.0))
+}
+
+test "pointing at a cell tells its quickest route, and what that adds up to" {
+  tab = open_tab("/")
+  tab.type("Delay of mirror B", "5")
+  tab.click("Show delays")
+  point_at(tab, (0.0, 0.0))
+  expect tab.texts(css(".caption")) == ["This is the original."]
+
+  // Two routes lead to the cell beyond the top corner.
+  point_at(tab, (0.0, -230.0))
+  expect tab.texts(css(".caption")) == ["B → A → B · 34 frames late · tint −60°"]
+  tab.type("Delay of mirror B", "30")
+  point_at(tab, (0.0, -231.0))
+  expect tab.texts(css(".caption")) == ["A → B → A · 78 frames late · tint −90°"]
+  tab.hover("Square")
+  expect tab.has_text(css(".caption"), "Point at a cell")
+}
+
+test "a slow mirror is drawn in gold, until the mirrors are hidden" {
+  tab = open_tab("/")
+  tab.click("Square")
+  expect color_at(tab, (-72.0, 30.0)) == TestColor { r: 255, g: 200, b: 97, a: 255 }
+  expect color_at(tab, (72.0, 30.0)).b > color_at(tab, (72.0, 30.0)).r
+  tab.click("Show mirrors")
+  expect not has_ink(tab, (-72.0, 30.0))
 }

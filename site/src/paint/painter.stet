@@ -9,7 +9,7 @@ import ./sparks
 // The glow is a small, blurred picture of the ink, with this many pixels to a unit of the plane.
 const glow_scale = 40.0
 
-pub type Painter { sheet: Sheet, ink: InkLayer, glow: Sheet }
+pub type Painter { pub readonly sheet: Sheet, ink: InkLayer, glow: Sheet }
 
 pub fn Painter.new(canvas: HTMLCanvasElement) -> Painter {
   Painter { sheet: Sheet.on(canvas), ink: InkLayer(), glow: Sheet.offscreen() }

@@ -48,6 +48,12 @@ pub fn Sheet.extend_path(self, points: [Vector]) {
   for point in points[1..] { @context.line_to(point.x, point.y) }
 }
 
+pub fn Sheet.stroke(self, color: Str, width: F64) {
+  @context.stroke_style = color
+  @context.line_width = width
+  @context.stroke()
+}
+
 pub fn Sheet.fill_circle(self, center: Vector, radius: F64) {
   @context.begin_path()
   @context.arc(center.x, center.y, radius, 0, tau)

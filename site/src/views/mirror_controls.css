@@ -26,7 +26,20 @@
 .mirror :global(.tint) {
   --track: linear-gradient(
     to right in oklch increasing hue,
-    oklch(0.76 0.16 calc(var(--hue) - 90)),
-    oklch(0.76 0.16 calc(var(--hue) + 90))
+    oklch(0.8 0.17 calc(var(--hue) - 90)),
+    oklch(0.8 0.17 calc(var(--hue) + 90))
   );
+}
+
+.mirror :global(.tint::-webkit-slider-runnable-track) {
+  background: var(--track) center / 100% 4px no-repeat;
+}
+
+.mirror :global(.tint::-webkit-slider-thumb) {
+  border-image: none;
+  background: var(--foreground);
+}
+
+.mirror :global(.tint::-moz-range-track) {
+  background: var(--track);
 }

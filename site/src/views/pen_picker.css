@@ -1,15 +1,16 @@
-.pens,
-.pens > div {
+header,
+[role="radiogroup"] {
   display: flex;
+  align-items: center;
   justify-content: space-between;
-  gap: 0.25rem;
+  gap: 0.75rem;
 }
 
 input {
-  --ink: oklch(0.76 0.16 var(--hue));
+  --ink: oklch(calc(0.79 + 0.08 * cos((var(--hue) - 110) * 1deg)) 0.17 var(--hue));
   appearance: none;
-  width: 1.5rem;
-  height: 1.5rem;
+  width: 1.8rem;
+  height: 1.8rem;
   margin: 0;
   border: 0;
   border-radius: 50%;
@@ -19,6 +20,11 @@ input {
 
 .brush {
   background: radial-gradient(var(--ink) var(--radius), var(--muted) calc(var(--radius) + 1px));
+}
+
+input::before,
+input::after {
+  content: none;
 }
 
 input:checked {

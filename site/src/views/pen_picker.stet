@@ -3,21 +3,8 @@ import ../state/studio
 
 pub view PenPicker() {
   <section aria-labelledby="pen-title">
-    <h2 id="pen-title">"Pen"</h2>
-    <div class="pens">
-      <div role="radiogroup" aria-label="Ink">
-        for ink in Ink.all {
-          <input
-            type="radio"
-            name="ink"
-            aria-label={ink.label}
-            data-tip={ink.label}
-            style.--hue={ink.hue}
-            checked={studio.pen.ink == ink}
-            on.change={studio.set_ink(ink)}
-          />
-        }
-      </div>
+    <header>
+      <h2 id="pen-title">"Pen"</h2>
       <div role="radiogroup" aria-label="Brush" style.--hue={studio.pen.ink.hue}>
         for brush in Brush.all {
           <input
@@ -32,6 +19,19 @@ pub view PenPicker() {
           />
         }
       </div>
+    </header>
+    <div role="radiogroup" aria-label="Ink">
+      for ink in Ink.all {
+        <input
+          type="radio"
+          name="ink"
+          aria-label={ink.label}
+          data-tip={ink.label}
+          style.--hue={ink.hue}
+          checked={studio.pen.ink == ink}
+          on.change={studio.set_ink(ink)}
+        />
+      }
     </div>
   </section>
 }

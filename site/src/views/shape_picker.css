@@ -11,8 +11,9 @@ button {
 }
 
 button[aria-pressed="true"] {
-  border-color: var(--primary);
-  color: var(--primary-text);
+  background: #ffc8611f;
+  box-shadow: inset 0 0 0 1px var(--primary);
+  color: var(--primary);
 }
 
 svg {

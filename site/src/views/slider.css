@@ -4,7 +4,6 @@
   align-items: center;
   gap: 0.4rem;
   font-size: 0.8125rem;
-  font-weight: 400;
   color: var(--muted-foreground);
 }
 

@@ -8,8 +8,8 @@ pub view Slider(
   on.settle,
   ...input,
 ) {
-  <label class="slider">
-    <span>{label}</span>
+  <div class="slider">
+    <span aria-hidden="true">{label}</span>
     <input
       type="range"
       aria-label={name}
@@ -19,6 +19,6 @@ pub view Slider(
       on.change={on.settle()}
       ...
     />
-    <span class="reading">{reading}</span>
-  </label>
+    <span class="reading" aria-hidden="true">{reading}</span>
+  </div>
 }

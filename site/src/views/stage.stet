@@ -1,8 +1,10 @@
 // The canvas that the person draws on.
 import browser
+import ../paint/guides
 import ../paint/painter { Painter }
 import ../paint/scene { Scene }
 import ../state/hand
+import ../state/overlay
 import ../state/playback
 import ../state/studio
 
@@ -25,9 +27,10 @@ fn keep_painted(canvas: HTMLCanvasElement) {
   ResizeObserver(_ => measure(canvas)).observe(canvas)
   var painter = Painter(canvas)
   loop {
-    shown = @current_scene
+    (shown, marked) = (@current_scene, overlay.shown)
     await painter.paint(shown, min(window.device_pixel_ratio, greatest_density))
-    await until @current_scene != shown
+    guides.paint(painter.sheet, shown.layout, marked)
+    await until @current_scene != shown or overlay.shown != marked
   }
 }
 
@@ -36,8 +39,15 @@ pub view Stage() {
     role="img"
     aria-label="A kaleidoscope of {studio.cells.reflections.size} cells"
     on.mount={await keep_painted(element)}
-    on.pointerdown={hand.press(event)}
-    on.pointermove={hand.move(event)}
+    on.pointerdown={
+      hand.press(event)
+      overlay.point(event)
+    }
+    on.pointermove={
+      hand.move(event)
+      overlay.point(event)
+    }
+    on.pointerleave={overlay.leave(event)}
     on.pointerup={hand.release(event)}
     on.pointercancel={hand.release(event)}
   ></canvas>

@@ -1,0 +1,89 @@
+// What's drawn over a pattern to explain it. None of it is in a saved picture.
+import browser
+import ./colors
+import ./sheet { Sheet }
+import ../geometry/layout { Layout, Reflection }
+import ../geometry/plane { Placement }
+import ../geometry/vector { Vector }
+import ../rules/mirror { Glazing, Mirror }
+
+pub data Guides {
+  glazing: Glazing,
+  shows_mirrors: Bool,
+  shows_delays: Bool,
+  // The cell whose route is traced.
+  traced: Reflection?,
+}
+
+pub fn paint(sheet: Sheet, layout: Layout, guides: Guides) {
+  if guides.shows_mirrors { paint_grid(sheet, layout) }
+  if guides.traced is some(reflection) { paint_route(sheet, layout, reflection) }
+  if guides.shows_mirrors {
+    for mirror in layout.shape.mirrors() {
+      paint_mirror(sheet, layout, mirror, guides.glazing.glass(mirror).delay > 0)
+    }
+  }
+
+  if guides.shows_delays {
+    for reflection in layout.reflections {
+      center = layout.center_of(reflection.placement)
+      paint_badge(sheet, layout, "{reflection.route.delay}", center, colors.night, "white")
+    }
+  }
+}
+
+fn pixels(layout: Layout, count: F64) -> F64 { count / layout.viewport.scale() }
+
+fn paint_grid(sheet: Sheet, layout: Layout) {
+  sheet.context.begin_path()
+  for reflection in layout.reflections {
+    sheet.extend_path(reflection.outline)
+    sheet.context.close_path()
+  }
+
+  sheet.stroke(colors.grid, pixels(layout, 1.0))
+}
+
+fn paint_mirror(sheet: Sheet, layout: Layout, mirror: Mirror, is_slow: Bool) {
+  edge = plane.mirror_edge(layout.shape.chamber(), mirror)
+  color = if is_slow { colors.slow_mirror } else { colors.quick_mirror }
+  sheet.begin_path([edge.from, edge.to])
+  sheet.stroke(color, pixels(layout, if is_slow { 3.0 } else { 1.5 }))
+
+  // The letter stands just outside the mirror, level with the chamber's center.
+  center = layout.center_of(layout.reflections[0].placement)
+  spot = center - edge.inward() * (edge.depth(center) + pixels(layout, 16.0))
+  paint_badge(sheet, layout, mirror.letter, spot, color, colors.night)
+}
+
+fn paint_route(sheet: Sheet, layout: Layout, reflection: Reflection) {
+  chamber = layout.shape.chamber()
+  var cell = chamber
+  var centers: List<Vector> = [layout.center_of(Placement(chamber, cell))]
+  for mirror in reflection.route.bounces {
+    cell = cell.across(mirror)
+    centers.push(layout.center_of(Placement(chamber, cell)))
+  }
+
+  sheet.begin_path(reflection.outline)
+  sheet.context.fill_style = colors.grid
+  sheet.context.fill()
+  sheet.begin_path(centers)
+  sheet.stroke(colors.night, pixels(layout, 7.0))
+  sheet.stroke("white", pixels(layout, 3.0))
+}
+
+// Text is drawn in pixels, since browsers round a font that's a fraction of a unit high.
+fn paint_badge(sheet: Sheet, layout: Layout, text: Str, spot: Vector, color: Str, text_color: Str) {
+  context = sheet.context
+  context.save()
+  context.translate(spot.x, spot.y)
+  context.scale(pixels(layout, 1.0), pixels(layout, 1.0))
+  context.fill_style = color
+  sheet.fill_circle(Vector {}, if text.size > 2 { 14.0 } else { 11.0 })
+  context.fill_style = text_color
+  context.font = "700 12px system-ui, sans-serif"
+  context.text_align = :center
+  context.fill_text(text, 0, 4.5)
+  context.restore()
+}

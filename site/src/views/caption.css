@@ -1,0 +1,15 @@
+.caption {
+  position: absolute;
+  inset: auto 0.75rem 4.5rem;
+  display: grid;
+  justify-items: center;
+  pointer-events: none;
+}
+
+p {
+  padding: 0.45rem 1rem;
+  border-radius: 1.1rem;
+  background: var(--floating);
+  font-size: 0.9375rem;
+  text-align: center;
+}
