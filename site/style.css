@@ -37,6 +37,21 @@ main {
   user-select: none;
 }
 
+.floating {
+  position: absolute;
+  display: flex;
+  align-items: center;
+  gap: 0.125rem;
+  padding: 0.25rem;
+  border-radius: 2rem;
+  background: var(--floating);
+  box-shadow: 0 0 0 1px #ffffff14;
+}
+
+.floating button {
+  border-radius: 2rem;
+}
+
 aside {
   grid-area: controls;
   display: flex;

@@ -6,10 +6,15 @@ import ./views/overlay_switches { OverlaySwitches }
 import ./views/pen_picker { PenPicker }
 import ./views/shape_picker { ShapePicker }
 import ./views/stage { Stage }
+import ./views/transport { Transport }
 
 view Page() {
   <main class="dark">
-    <div class="stage"><Stage/><Caption/></div>
+    <div class="stage">
+      <Stage/>
+      <Caption/>
+      <Transport/>
+    </div>
     <aside aria-label="Controls">
       <h1>"The Kaleidoscope " <span>"That Lags"</span></h1>
       <ShapePicker/>

@@ -1,13 +1,9 @@
 import test_tabs { TestColor, css, open_tab, role, wait }
-import ./helpers { Spot, color_at, draw, finger_down, finger_move, has_ink, point_at }
+import ./helpers {
+  color_at, draw, drop, finger_down, finger_move, has_ink, in_a, in_b, in_c, point_at,
+}
 
 with test_tabs
-
-// A drop in the triangle, and its images in mirrors A, B and C, worked out by hand.
-const drop: Spot = (10.0, 20.0)
-const in_a: Spot = (-122.3, -56.4)
-const in_b: Spot = (112.3, -39.1)
-const in_c: Spot = (10.0, 95.5)
 
 test "a drop shows at once in the quick mirrors, and later in the slow one" {
   tab = open_tab("/")

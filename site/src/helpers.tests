@@ -4,6 +4,12 @@ import test_tabs { BrowserTab, TestColor, css, open_tab, wait }
 
 pub type Spot = (F64, F64)
 
+// A drop in the triangle, and its images in mirrors A, B and C, worked out by hand.
+pub const drop: Spot = (10.0, 20.0)
+pub const in_a: Spot = (-122.3, -56.4)
+pub const in_b: Spot = (112.3, -39.1)
+pub const in_c: Spot = (10.0, 95.5)
+
 fn on_canvas(tab: BrowserTab, spot: Spot) -> Spot {
   box = tab.bounding_box(css("canvas"))
   (box.width / 2.0 + spot.0, box.height / 2.0 + spot.1)

@@ -10,8 +10,10 @@ data Stroke { pointer: Int, tip: Vector }
 
 var stroke: Stroke? = none
 
+pub live is_drawing = @stroke is not none
+
 pub fn press(event: PointerEvent) {
-  if event.button != 0 or @stroke is not none { return }
+  if event.button != 0 or @is_drawing { return }
   tip = studio.viewport.to_plane(event.x, event.y)
   @stroke = Stroke { pointer: event.id, tip }
   studio.add_mark(tip, :down)

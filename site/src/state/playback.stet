@@ -1,4 +1,5 @@
 // The clock. It stops once every copy has caught up, so a replay skips the time spent thinking.
+import ./hand
 import ./studio
 import ../paint/scene
 import ../rules/drawing { Frame }
@@ -10,24 +11,63 @@ const longest_gap_ms = 100.0
 // A change to the mirrors is shown off on this much of the end of the drawing.
 const preview_frames = 4 * frames_per_second
 
+// A loop rests on the finished pattern for this long.
+const loop_rest = 2s
+
 var playhead = 0
+var is_paused = false
+pub var is_looping = false
 
 pub live last_frame = scene.final_frame(studio.pattern.drawing, studio.cells)
 pub live frame = min(@playhead, @last_frame)
-pub live is_playing = @frame < @last_frame
+pub live is_playing = not @is_paused and (@frame < @last_frame or @is_resting)
+live is_resting = @is_looping and @frame == @last_frame and @last_frame > 0
 
-// Gives the frame for a mark that's being drawn now.
+// Gives the frame for a mark that's being drawn now. In the middle of a replay, the clock skips to
+// the end of the drawing, so that marks stay in order.
 pub fn record() -> Frame {
-  @playhead = max(@frame, studio.pattern.drawing.last_frame())
+  play_from(max(@frame, studio.pattern.drawing.last_frame()))
   @playhead
 }
 
+pub fn replay() { play_from(0) }
+
 pub fn preview() {
-  @playhead = max(studio.pattern.drawing.last_frame() - preview_frames, 0)
+  play_from(max(studio.pattern.drawing.last_frame() - preview_frames, 0))
+}
+
+fn play_from(start: Int) {
+  @playhead = start
+  @is_paused = false
+}
+
+pub fn play_or_pause() {
+  if @is_playing {
+    @is_paused = true
+  } else if @frame < @last_frame {
+    play_from(@frame)
+  } else {
+    replay()
+  }
+}
+
+// Looking at one frame pauses the clock, unless it's the last.
+pub fn seek(target: Int) {
+  @playhead = target.clamp(0, @last_frame)
+  @is_paused = @playhead < @last_frame
+}
+
+pub fn toggle_loop() { @is_looping = not @is_looping }
+
+task start_again {
+  run while @is_playing and @is_resting and not hand.is_drawing
+
+  await sleep(loop_rest)
+  replay()
 }
 
 task run_clock {
-  run while @is_playing
+  run while @is_playing and not @is_resting
 
   var before = await Window.next_frame()
 

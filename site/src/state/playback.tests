@@ -1,0 +1,100 @@
+import test_tabs { BrowserTab, css, open_tab, wait }
+import ../helpers { Spot, draw, drop, has_ink, in_a, in_b }
+
+with test_tabs
+
+fn frame_of(tab: BrowserTab) -> Int { tab.value("Frame").to_int() else panic("it's a number") }
+
+test "each copy appears in exactly the frame that its route adds up to" {
+  tab = open_tab("/")
+  tab.click("Square")
+  tab.type("Delay of mirror A", "10")
+  tab.type("Delay of mirror C", "3")
+  tab.type("Delay of mirror D", "1")
+  draw(tab, [(0.0, 0.0)])
+
+  // The copies are those of D, C, A, C A, A C A, and A C A with D B.
+  copies: List<(Spot, Int)> = [
+    ((0.0, 144.0), 1),
+    ((144.0, 0.0), 3),
+    ((-144.0, 0.0), 10),
+    ((288.0, 0.0), 13),
+    ((-432.0, 0.0), 23),
+    ((-432.0, 288.0), 24),
+  ]
+  for (spot, delay) in copies {
+    tab.type("Frame", "{delay - 1}")
+    expect not has_ink(tab, spot)
+    tab.type("Frame", "{delay}")
+    expect has_ink(tab, spot)
+  }
+}
+
+test "a replay starts from nothing, can be paused, and stops when the last copy has settled" {
+  tab = open_tab("/")
+  expect tab.is_disabled("Replay") and tab.is_disabled("Play")
+  draw(tab, [drop])
+  wait(3s)
+  end = frame_of(tab)
+  expect tab.texts(css(".counter")) == ["{end} / {end}"]
+
+  tab.click("Replay")
+  wait(200ms)
+  tab.click("Pause")
+  paused_at = frame_of(tab)
+  wait(1s)
+  expect frame_of(tab) == paused_at and has_ink(tab, in_b) and not has_ink(tab, in_a)
+  tab.click("Play")
+  wait(3s)
+  expect frame_of(tab) == end and has_ink(tab, in_a) and tab.is_visible("Play")
+}
+
+test "there are 60 frames to a second on any screen" {
+  for rate in [20, 120] {
+    tab = open_tab("/", browser: "at {rate}")
+    tab.set_frame_rate(rate)
+    draw(tab, [drop])
+    wait(200ms)
+    before = frame_of(tab)
+    wait(1s)
+    expect frame_of(tab) - before == 60
+    tab.close()
+  }
+}
+
+test "time spent thinking isn't replayed" {
+  tab = open_tab("/")
+  tab.type("Delay of mirror A", "0")
+  draw(tab, [drop])
+  wait(1m)
+  draw(tab, [(-30.0, 20.0)])
+  wait(1m)
+  expect tab.texts(css(".counter")) == ["60 / 60"]
+}
+
+test "drawing in a paused replay adds to the end of the drawing" {
+  tab = open_tab("/")
+  draw(tab, [drop])
+  wait(3s)
+  draw(tab, [(-30.0, 20.0)])
+  tab.type("Frame", "5")
+  expect not has_ink(tab, (-30.0, 20.0))
+  draw(tab, [(0.0, -40.0)])
+  wait(100ms)
+  expect has_ink(tab, (-30.0, 20.0)) and has_ink(tab, (0.0, -40.0)) and tab.is_visible("Pause")
+}
+
+test "a loop starts again after a rest, but not under the pen" {
+  tab = open_tab("/")
+  tab.type("Delay of mirror A", "0")
+  tab.click("Loop")
+  helpers.point_at(tab, drop)
+  tab.pointer_down()
+  wait(2700ms)
+  expect frame_of(tab) == 30
+  tab.pointer_up()
+  wait(2300ms)
+  expect frame_of(tab) == 60
+  wait(500ms)
+  expect frame_of(tab) < 30
+}
