@@ -48,6 +48,10 @@ main {
   box-shadow: 0 0 0 1px #ffffff14;
 }
 
+.toolbar {
+  inset: 0.75rem 0.75rem auto auto;
+}
+
 .floating button {
   border-radius: 2rem;
 }

@@ -6,12 +6,14 @@ import ./views/overlay_switches { OverlaySwitches }
 import ./views/pen_picker { PenPicker }
 import ./views/shape_picker { ShapePicker }
 import ./views/stage { Stage }
+import ./views/toolbar { Toolbar }
 import ./views/transport { Transport }
 
 view Page() {
   <main class="dark">
     <div class="stage">
       <Stage/>
+      <Toolbar/>
       <Caption/>
       <Transport/>
     </div>

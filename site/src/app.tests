@@ -1,12 +1,12 @@
 import test_tabs { TestColor, css, open_tab, role, wait }
 import ./helpers {
-  color_at, draw, drop, finger_down, finger_move, has_ink, in_a, in_b, in_c, point_at,
+  color_at, draw, drop, finger_down, finger_move, has_ink, in_a, in_b, in_c, open_page, point_at,
 }
 
 with test_tabs
 
 test "a drop shows at once in the quick mirrors, and later in the slow one" {
-  tab = open_tab("/")
+  tab = open_page()
   draw(tab, [drop])
   wait(100ms)
   expect has_ink(tab, drop) and has_ink(tab, in_b) and has_ink(tab, in_c)
@@ -16,14 +16,14 @@ test "a drop shows at once in the quick mirrors, and later in the slow one" {
 }
 
 test "a line that crosses a mirror bounces back into the chamber" {
-  tab = open_tab("/")
+  tab = open_page()
   draw(tab, [(0.0, 40.0), (0.0, 70.0), (0.0, 100.0)])
   wait(100ms)
   expect has_ink(tab, (0.0, 20.0)) and not has_ink(tab, (0.0, 0.0))
 }
 
 test "the pointer leaves no ink between strokes" {
-  tab = open_tab("/")
+  tab = open_page()
   draw(tab, [(-40.0, 30.0)])
   point_at(tab, (0.0, 30.0))
   draw(tab, [(40.0, 30.0)])
@@ -33,7 +33,7 @@ test "the pointer leaves no ink between strokes" {
 }
 
 test "a second finger doesn't disturb a stroke, and an interrupted touch ends it" {
-  tab = open_tab("/")
+  tab = open_page()
   finger_down(tab, (-40.0, 30.0), 1)
   finger_down(tab, (0.0, -50.0), 2)
   finger_move(tab, (0.0, -20.0), 2)
@@ -48,7 +48,7 @@ test "a second finger doesn't disturb a stroke, and an interrupted touch ends it
 }
 
 test "a square has four mirrors, and a wedge has two and keeps its petals" {
-  tab = open_tab("/")
+  tab = open_page()
   expect tab.texts(css(".letter")) == ["A", "B", "C"]
   tab.click("Square")
   expect tab.texts(css(".letter")) == ["A", "B", "C", "D"]
@@ -62,7 +62,7 @@ test "a square has four mirrors, and a wedge has two and keeps its petals" {
 }
 
 test "a drawing stays where it is when the shape changes, and grows with the size" {
-  tab = open_tab("/")
+  tab = open_page()
   draw(tab, [drop])
   tab.click("Square")
   wait(1s)
@@ -73,7 +73,7 @@ test "a drawing stays where it is when the shape changes, and grows with the siz
 }
 
 test "slowing a mirror shows the ripple again" {
-  tab = open_tab("/")
+  tab = open_page()
   draw(tab, [drop])
   wait(1s)
   tab.type("Delay of mirror C", "60")
@@ -87,7 +87,7 @@ test "slowing a mirror shows the ripple again" {
 }
 
 test "tints add up along a copy's bounces" {
-  tab = open_tab("/")
+  tab = open_page()
   tab.click("Square")
   tab.type("Delay of mirror A", "0")
   tab.type("Tint of mirror A", "15")
@@ -108,7 +108,7 @@ test "tints add up along a copy's bounces" {
 }
 
 test "a bold brush is wider than a fine one" {
-  tab = open_tab("/")
+  tab = open_page()
   tab.click("Bold")
   draw(tab, [(-30.0, 20.0)])
   tab.click("Fine")
@@ -119,7 +119,7 @@ test "a bold brush is wider than a fine one" {
 }
 
 test "pointing at a cell tells its quickest route, and what that adds up to" {
-  tab = open_tab("/")
+  tab = open_page()
   tab.type("Delay of mirror B", "5")
   tab.click("Show delays")
   point_at(tab, (0.0, 0.0))
@@ -136,7 +136,7 @@ test "pointing at a cell tells its quickest route, and what that adds up to" {
 }
 
 test "a slow mirror is drawn in gold, until the mirrors are hidden" {
-  tab = open_tab("/")
+  tab = open_page()
   tab.click("Square")
   expect color_at(tab, (-72.0, 30.0)) == TestColor { r: 255, g: 200, b: 97, a: 255 }
   expect color_at(tab, (72.0, 30.0)).b > color_at(tab, (72.0, 30.0)).r

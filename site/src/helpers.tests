@@ -10,6 +10,13 @@ pub const in_a: Spot = (-122.3, -56.4)
 pub const in_b: Spot = (112.3, -39.1)
 pub const in_c: Spot = (10.0, 95.5)
 
+// Frames are slow to paint without a GPU, so most tests have fewer of them.
+pub fn open_page() -> BrowserTab {
+  tab = open_tab("/")
+  tab.set_frame_rate(20)
+  tab
+}
+
 fn on_canvas(tab: BrowserTab, spot: Spot) -> Spot {
   box = tab.bounding_box(css("canvas"))
   (box.width / 2.0 + spot.0, box.height / 2.0 + spot.1)

@@ -13,7 +13,8 @@ var stroke: Stroke? = none
 pub live is_drawing = @stroke is not none
 
 pub fn press(event: PointerEvent) {
-  if event.button != 0 or @is_drawing { return }
+  if event.button != 0 or @is_drawing or studio.pattern.drawing.is_full() { return }
+  studio.begin_step()
   tip = studio.viewport.to_plane(event.x, event.y)
   @stroke = Stroke { pointer: event.id, tip }
   studio.add_mark(tip, :down)
@@ -27,10 +28,13 @@ pub fn move(event: PointerEvent) {
   studio.add_mark(point, :move)
 }
 
-// A canceled touch has no position, so a stroke always ends at its last mark.
 pub fn release(event: PointerEvent) {
-  Stroke { pointer, tip } = @stroke else return
-  if event.id != pointer { return }
+  if @stroke?.pointer == event.id { lift() }
+}
+
+// A canceled touch has no position, so a stroke always ends at its last mark.
+pub fn lift() {
+  tip = @stroke?.tip else return
   @stroke = none
   studio.add_mark(tip, :up)
 }

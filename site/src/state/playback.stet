@@ -36,6 +36,8 @@ pub fn preview() {
   play_from(max(studio.pattern.drawing.last_frame() - preview_frames, 0))
 }
 
+pub fn skip_to_end() { play_from(@last_frame) }
+
 fn play_from(start: Int) {
   @playhead = start
   @is_paused = false

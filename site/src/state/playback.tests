@@ -1,12 +1,12 @@
 import test_tabs { BrowserTab, css, open_tab, wait }
-import ../helpers { Spot, draw, drop, has_ink, in_a, in_b }
+import ../helpers { Spot, draw, drop, has_ink, in_a, in_b, open_page }
 
 with test_tabs
 
 fn frame_of(tab: BrowserTab) -> Int { tab.value("Frame").to_int() else panic("it's a number") }
 
 test "each copy appears in exactly the frame that its route adds up to" {
-  tab = open_tab("/")
+  tab = open_page()
   tab.click("Square")
   tab.type("Delay of mirror A", "10")
   tab.type("Delay of mirror C", "3")
@@ -31,7 +31,7 @@ test "each copy appears in exactly the frame that its route adds up to" {
 }
 
 test "a replay starts from nothing, can be paused, and stops when the last copy has settled" {
-  tab = open_tab("/")
+  tab = open_page()
   expect tab.is_disabled("Replay") and tab.is_disabled("Play")
   draw(tab, [drop])
   wait(3s)
@@ -63,7 +63,7 @@ test "there are 60 frames to a second on any screen" {
 }
 
 test "time spent thinking isn't replayed" {
-  tab = open_tab("/")
+  tab = open_page()
   tab.type("Delay of mirror A", "0")
   draw(tab, [drop])
   wait(1m)
@@ -73,7 +73,7 @@ test "time spent thinking isn't replayed" {
 }
 
 test "drawing in a paused replay adds to the end of the drawing" {
-  tab = open_tab("/")
+  tab = open_page()
   draw(tab, [drop])
   wait(3s)
   draw(tab, [(-30.0, 20.0)])
@@ -85,7 +85,7 @@ test "drawing in a paused replay adds to the end of the drawing" {
 }
 
 test "a loop starts again after a rest, but not under the pen" {
-  tab = open_tab("/")
+  tab = open_page()
   tab.type("Delay of mirror A", "0")
   tab.click("Loop")
   helpers.point_at(tab, drop)

@@ -54,7 +54,7 @@ pub view ShapePicker() {
         max="16"
         number={petals}
         reading="{petals}"
-        on.slide={if Petals.of(value) is some(count) { studio.set_shape(:wedge(count)) }}
+        on.slide={if Petals.of(value) is some(count) { studio.set_petals(count) }}
       />
     }
   </section>

@@ -1,0 +1,26 @@
+import icons
+import ./icon_button { IconButton }
+import ../state/studio
+
+pub view Toolbar() {
+  <div class="floating toolbar" role="group" aria-label="Drawing">
+    <IconButton
+      label="Undo"
+      icon={icons.undo_2}
+      disabled={not studio.can_undo}
+      on.click={studio.step_back()}
+    />
+    <IconButton
+      label="Redo"
+      icon={icons.redo_2}
+      disabled={not studio.can_redo}
+      on.click={studio.step_forward()}
+    />
+    <IconButton
+      label="Clear"
+      icon={icons.trash_2}
+      disabled={studio.pattern.drawing.is_empty()}
+      on.click={studio.clear()}
+    />
+  </div>
+}
