@@ -6,7 +6,7 @@
 :root {
   --night: #0a0918;
   --panel: #131226;
-  --floating: #131226e6;
+  --floating: #131226f7;
   --quick-mirror: #cfd6f2;
   --slow-mirror: #ffc861;
   --font-heading: "Iowan Old Style", "Palatino Linotype", Palatino, Georgia, serif;
@@ -69,6 +69,13 @@ aside {
 aside section {
   display: grid;
   gap: 0.65rem;
+}
+
+aside footer {
+  display: grid;
+  grid-template-columns: 1fr 1fr;
+  gap: 0.5rem;
+  margin-top: auto;
 }
 
 h1 {

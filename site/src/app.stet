@@ -1,5 +1,7 @@
 // A kaleidoscope whose mirrors can be slow. README.md has a map of the files.
+import icons { Icon }
 import widgets/tooltips
+import ./state/studio
 import ./views/caption { Caption }
 import ./views/mirror_controls { MirrorControls }
 import ./views/overlay_switches { OverlaySwitches }
@@ -23,6 +25,9 @@ view Page() {
       <MirrorControls/>
       <PenPicker/>
       <OverlaySwitches/>
+      <footer>
+        <button on.click={studio.surprise()}><Icon name={icons.sparkles}/>"Surprise me"</button>
+      </footer>
     </aside>
     <tooltips.Tooltips/>
   </main>

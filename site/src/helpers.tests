@@ -10,10 +10,11 @@ pub const in_a: Spot = (-122.3, -56.4)
 pub const in_b: Spot = (112.3, -39.1)
 pub const in_c: Spot = (10.0, 95.5)
 
-// Frames are slow to paint without a GPU, so most tests have fewer of them.
+// Opens the page and clears its sample. Frames are slow to paint without a GPU, so it has fewer.
 pub fn open_page() -> BrowserTab {
   tab = open_tab("/")
   tab.set_frame_rate(20)
+  tab.click("Clear")
   tab
 }
 

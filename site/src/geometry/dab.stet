@@ -2,7 +2,7 @@
 // that's down never has to be taken back.
 import ./folding
 import ./vector { Edge, Vector }
-import ../rules/drawing { Coordinate, Mark }
+import ../rules/drawing { Coordinate, Frame, Mark, Pen, Touch }
 
 const steps_per_unit = 1000.0
 
@@ -20,7 +20,11 @@ pub data Dab { path: List<Vector>, width: F64, hue: Int }
 
 pub fn position(mark: Mark) -> Vector { Vector { x: F64(mark.x), y: F64(mark.y) } / steps_per_unit }
 
-pub fn coordinate(units: F64) -> Coordinate {
+pub fn mark_at(point: Vector, frame: Frame, touch: Touch, pen: Pen) -> Mark {
+  Mark { x: coordinate(point.x), y: coordinate(point.y), frame, touch, pen }
+}
+
+fn coordinate(units: F64) -> Coordinate {
   (units * steps_per_unit).round().to_int_clamped(-drawing.farthest, drawing.farthest)
 }
 

@@ -1,5 +1,3 @@
-import ../rules/drawing { Frame, Pen, Touch }
-
 fn mark(x: Coordinate, y: Coordinate, frame: Frame, touch: Touch) -> Mark {
   Mark { x, y, frame, touch, pen: Pen {} }
 }

@@ -48,7 +48,8 @@ fn paint_mirror(sheet: Sheet, layout: Layout, mirror: Mirror, is_slow: Bool) {
   edge = plane.mirror_edge(layout.shape.chamber(), mirror)
   color = if is_slow { colors.slow_mirror } else { colors.quick_mirror }
   sheet.begin_path([edge.from, edge.to])
-  sheet.stroke(color, pixels(layout, if is_slow { 3.0 } else { 1.5 }))
+  sheet.stroke(colors.night, pixels(layout, 7.0))
+  sheet.stroke(color, pixels(layout, if is_slow { 3.5 } else { 2.0 }))
 
   // The letter stands just outside the mirror, level with the chamber's center.
   center = layout.center_of(layout.reflections[0].placement)

@@ -14,7 +14,7 @@ pub live is_drawing = @stroke is not none
 
 pub fn press(event: PointerEvent) {
   if event.button != 0 or @is_drawing or studio.pattern.drawing.is_full() { return }
-  studio.begin_step()
+  studio.begin_stroke()
   tip = studio.viewport.to_plane(event.x, event.y)
   @stroke = Stroke { pointer: event.id, tip }
   studio.add_mark(tip, :down)

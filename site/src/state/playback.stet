@@ -14,7 +14,10 @@ const preview_frames = 4 * frames_per_second
 // A loop rests on the finished pattern for this long.
 const loop_rest = 2s
 
-var playhead = 0
+// The page opens with the ripple under way, so that its first picture isn't empty.
+const opening_frame = 50
+
+var playhead = if wants_stillness() { Int.max_value() } else { opening_frame }
 var is_paused = false
 pub var is_looping = false
 
@@ -32,9 +35,13 @@ pub fn record() -> Frame {
 
 pub fn replay() { play_from(0) }
 
+// This is motion that nobody asked for, so it's left out for someone who wants less.
 pub fn preview() {
+  if wants_stillness() { return skip_to_end() }
   play_from(max(studio.pattern.drawing.last_frame() - preview_frames, 0))
 }
+
+fn wants_stillness() -> Bool { Window.matches_media("(prefers-reduced-motion: reduce)") }
 
 pub fn skip_to_end() { play_from(@last_frame) }
 

@@ -53,6 +53,7 @@ test "there are 60 frames to a second on any screen" {
   for rate in [20, 120] {
     tab = open_tab("/", browser: "at {rate}")
     tab.set_frame_rate(rate)
+    tab.click("Clear")
     draw(tab, [drop])
     wait(200ms)
     before = frame_of(tab)

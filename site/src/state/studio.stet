@@ -2,17 +2,18 @@
 import extra/undo
 import ./hand
 import ./playback
+import ../doodle
 import ../geometry/dab
 import ../geometry/layout { Layout, Viewport, Zoom }
 import ../geometry/vector { Vector }
 import ../pattern { Pattern }
 import ../rules/cell { Petals, Shape }
-import ../rules/drawing { Brush, Drawing, Ink, Mark, Pen, Touch }
+import ../rules/drawing { Brush, Drawing, Ink, Pen, Touch }
 import ../rules/mirror { Delay, Mirror, Tint }
 
 type Slider = petals | zoom | delay(Mirror) | tint(Mirror)
 
-pub var pattern = Pattern {}
+pub var pattern = Pattern { drawing: doodle.sample(:triangle) }
 pub var pen = Pen {}
 var history = undo.History<Pattern>.new(max_steps: 200)
 var last_slid: Slider? = none
@@ -24,6 +25,10 @@ pub live glazing = @pattern.glazing
 pub live viewport = Viewport { width: @stage_size.0, height: @stage_size.1, zoom: @pattern.zoom }
 pub live cells = Layout(@shape, @glazing, @viewport)
 
+// The page opens on a sample, which makes way for the person's first stroke.
+live sample = doodle.sample(@shape)
+pub live shows_sample = @pattern.drawing == @sample
+
 pub live can_undo = @history.can_undo()
 pub live can_redo = @history.can_redo()
 
@@ -31,12 +36,17 @@ pub fn resize(width: F64, height: F64) { @stage_size = (max(width, 1.0), max(hei
 
 pub fn set_shape(shape: Shape) {
   begin_step()
-  @pattern.shape = shape
+  reshape(shape)
 }
 
 pub fn set_petals(petals: Petals) {
   slide(:petals)
-  @pattern.shape = :wedge(petals)
+  reshape(:wedge(petals))
+}
+
+fn reshape(shape: Shape) {
+  if @shows_sample { @pattern.drawing = doodle.sample(shape) }
+  @pattern.shape = shape
 }
 
 pub fn set_zoom(zoom: Zoom) {
@@ -58,15 +68,20 @@ pub fn set_ink(ink: Ink) { @pen.ink = ink }
 
 pub fn set_brush(brush: Brush) { @pen.brush = brush }
 
+pub fn begin_stroke() {
+  begin_step()
+  if @shows_sample { @pattern.drawing = Drawing() }
+}
+
 pub fn add_mark(point: Vector, touch: Touch) {
   frame = playback.record()
-  @pattern.drawing.add(Mark {
-    x: dab.coordinate(point.x),
-    y: dab.coordinate(point.y),
-    frame,
-    touch,
-    pen: @pen,
-  })
+  @pattern.drawing.add(dab.mark_at(point, frame, touch, @pen))
+}
+
+pub fn surprise() {
+  begin_step()
+  @pattern = doodle.surprise(Random.below(1 << 30))
+  playback.preview()
 }
 
 pub fn clear() {

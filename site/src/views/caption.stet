@@ -9,6 +9,8 @@ live message: Text? = if studio.pattern.drawing.is_full() {
   words.route(reflection.route)
 } else if overlay.shown.shows_delays {
   "Each number is a delay in frames. Point at a cell to see its route."
+} else if studio.shows_sample {
+  "Your turn. Draw between the mirrors, and watch the slow one lag."
 } else if studio.pattern.drawing.is_empty() {
   "Draw between the mirrors."
 } else {
