@@ -1,7 +1,7 @@
 // A kaleidoscope whose mirrors can be slow. README.md has a map of the files.
-import icons { Icon }
+import widgets/toasts
 import widgets/tooltips
-import ./state/studio
+import ./views/actions { Actions }
 import ./views/caption { Caption }
 import ./views/mirror_controls { MirrorControls }
 import ./views/overlay_switches { OverlaySwitches }
@@ -25,10 +25,9 @@ view Page() {
       <MirrorControls/>
       <PenPicker/>
       <OverlaySwitches/>
-      <footer>
-        <button on.click={studio.surprise()}><Icon name={icons.sparkles}/>"Surprise me"</button>
-      </footer>
+      <Actions/>
     </aside>
+    <toasts.ToastList/>
     <tooltips.Tooltips/>
   </main>
 }

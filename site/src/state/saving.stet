@@ -1,0 +1,23 @@
+// Saves the finished pattern as a picture, however far the ripple on the screen has got.
+import browser
+import widgets/toasts
+import ./studio
+import ../paint/painter { Painter }
+import ../paint/scene { Scene }
+
+const longest_side = 2400.0
+
+pub action save_picture() {
+  skip if running
+
+  (layout, drawing) = (studio.cells, studio.pattern.drawing)
+  finished = Scene { layout, drawing, frame: scene.final_frame(drawing, layout) }
+  canvas = document.create_element("canvas")
+  var painter = Painter(canvas)
+  await painter.paint(finished, longest_side / max(layout.viewport.width, layout.viewport.height))
+  if await canvas.blob("image/png") is some(picture) {
+    Files.download(File([picture], "kaleidoscope.png", type: "image/png"))
+  } else {
+    toasts.show("This browser couldn't make the picture.", kind: :error)
+  }
+}

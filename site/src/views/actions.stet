@@ -1,0 +1,19 @@
+import icons { Icon }
+import ../state/saving
+import ../state/studio
+
+pub view Actions() {
+  live is_empty = studio.pattern.drawing.is_empty()
+
+  <footer>
+    <button on.click={studio.surprise()}><Icon name={icons.sparkles}/>"Surprise me"</button>
+    <button
+      class="primary"
+      disabled={@is_empty}
+      aria-busy={saving.save_picture.running}
+      on.click={saving.save_picture()}
+    >
+      <Icon name={icons.download}/>"Save picture"
+    </button>
+  </footer>
+}
