@@ -1,4 +1,4 @@
-import test_tabs { BrowserTab, becomes_true }
+import test_tabs { BrowserTab, wait }
 import ../helpers { draw, drop, open_page }
 
 with test_tabs
@@ -6,11 +6,15 @@ with test_tabs
 fn saved(tab: BrowserTab) -> List<u8> {
   before = tab.downloads().size
   tab.click("Save picture")
-  expect becomes_true(10s, () => tab.downloads().size > before)
+
+  // The browser encodes a PNG in real time, which no wait on the test's clock covers. So this asks
+  // until it's done, and the test's time limit ends it if it never is.
+  while tab.downloads().size == before { wait(100ms) }
   tab.downloads()[before].body
 }
 
 test "the picture is a PNG of the stage's shape, once there's something to save" {
+  set_time_limit(120s)
   tab = open_page()
   expect tab.is_disabled("Save picture")
   draw(tab, [drop])
