@@ -78,6 +78,10 @@ aside footer {
   margin-top: auto;
 }
 
+.whole-row {
+  grid-column: 1 / -1;
+}
+
 h1 {
   font-size: 1.6rem;
   font-weight: 500;

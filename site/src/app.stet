@@ -1,4 +1,5 @@
 // A kaleidoscope whose mirrors can be slow. README.md has a map of the files.
+import site
 import widgets/toasts
 import widgets/tooltips
 import ./views/actions { Actions }
@@ -10,6 +11,9 @@ import ./views/shape_picker { ShapePicker }
 import ./views/stage { Stage }
 import ./views/toolbar { Toolbar }
 import ./views/transport { Transport }
+
+// The page works in any folder of any site.
+const config = site.Config { base: "./" }
 
 view Page() {
   <main class="dark">

@@ -11,8 +11,8 @@ pub const in_b: Spot = (112.3, -39.1)
 pub const in_c: Spot = (10.0, 95.5)
 
 // Opens the page and clears its sample. Frames are slow to paint without a GPU, so it has fewer.
-pub fn open_page() -> BrowserTab {
-  tab = open_tab("/")
+pub fn open_page(browser: Str = "tab") -> BrowserTab {
+  tab = open_tab("/", browser: browser)
   tab.set_frame_rate(20)
   tab.click("Clear")
   tab

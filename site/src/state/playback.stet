@@ -35,10 +35,15 @@ pub fn record() -> Frame {
 
 pub fn replay() { play_from(0) }
 
-// This is motion that nobody asked for, so it's left out for someone who wants less.
+pub fn introduce() { play_unasked(0) }
+
 pub fn preview() {
-  if wants_stillness() { return skip_to_end() }
-  play_from(max(studio.pattern.drawing.last_frame() - preview_frames, 0))
+  play_unasked(max(studio.pattern.drawing.last_frame() - preview_frames, 0))
+}
+
+// Someone who wants less motion sees only the replays that they ask for.
+fn play_unasked(start: Int) {
+  play_from(if wants_stillness() { @last_frame } else { start })
 }
 
 fn wants_stillness() -> Bool { Window.matches_media("(prefers-reduced-motion: reduce)") }

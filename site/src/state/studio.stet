@@ -78,10 +78,20 @@ pub fn add_mark(point: Vector, touch: Touch) {
   @pattern.drawing.add(dab.mark_at(point, frame, touch, @pen))
 }
 
-pub fn surprise() {
-  begin_step()
-  @pattern = doodle.surprise(Random.below(1 << 30))
+// Takes the sample's place as the page opens, so there's nothing to undo.
+pub fn begin_with(first: Pattern) {
+  @pattern = first
   playback.preview()
+}
+
+pub fn replace_with(other: Pattern) {
+  begin_step()
+  @pattern = other
+}
+
+pub fn surprise() {
+  replace_with(doodle.surprise(Random.below(1 << 30)))
+  playback.introduce()
 }
 
 pub fn clear() {

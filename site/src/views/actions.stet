@@ -1,4 +1,5 @@
 import icons { Icon }
+import ../state/keeping
 import ../state/saving
 import ../state/studio
 
@@ -6,7 +7,12 @@ pub view Actions() {
   live is_empty = studio.pattern.drawing.is_empty()
 
   <footer>
-    <button on.click={studio.surprise()}><Icon name={icons.sparkles}/>"Surprise me"</button>
+    <button class="whole-row" on.click={studio.surprise()}>
+      <Icon name={icons.sparkles}/>"Surprise me"
+    </button>
+    <button disabled={@is_empty} on.click={keeping.copy_link()}>
+      <Icon name={icons.link}/>"Copy link"
+    </button>
     <button
       class="primary"
       disabled={@is_empty}

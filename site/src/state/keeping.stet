@@ -1,0 +1,74 @@
+// Keeps the pattern over a reload, and passes it to others in a link.
+import browser
+import router
+import widgets/toasts
+import ./hand
+import ./playback
+import ./studio
+import ../pattern { Pattern }
+import ../pattern_code
+
+const storage_key = "kaleidoscope"
+
+// What was last loaded or stored. Only a change from this is stored, so looking at a friend's link
+// doesn't replace the person's own pattern.
+var unchanged: Pattern? = none
+var has_warned = false
+
+live link_code = code_in(router.url)
+
+fn code_in(address: Str) -> Text { address.cut('#').1 else "" }
+
+task restore {
+  if pattern_code.decode(Storage.get(:local, storage_key) else "") is some(stored) {
+    studio.begin_with(stored)
+  }
+
+  @unchanged = studio.pattern
+}
+
+task open_link {
+  restart on @link_code
+
+  if @link_code.is_empty() { return }
+  shared = pattern_code.decode(@link_code) else {
+    toasts.show("That link is damaged or cut short, so its pattern can't be shown.", kind: :error)
+    return
+  }
+
+  if shared == studio.pattern { return }
+  @unchanged = shared
+  studio.replace_with(shared)
+  playback.introduce()
+}
+
+task store_changes {
+  run while not hand.is_drawing
+  restart on studio.pattern
+
+  if @unchanged == studio.pattern { return }
+  @unchanged = studio.pattern
+
+  // The address would bring the link's pattern back at the next reload.
+  if not @link_code.is_empty() { router.replace("#") }
+  is_stored = Storage.set(:local, storage_key, pattern_code.encode(studio.pattern))
+  if not is_stored and not @has_warned {
+    @has_warned = true
+    toasts.show(
+      "This browser won't remember the pattern. Copy its link to keep it.",
+      kind: :warning,
+    )
+  }
+}
+
+pub action copy_link() {
+  skip if running
+
+  code = pattern_code.encode(studio.pattern)
+  if await Clipboard.write("{window.location.href.cut('#').0}#{code}") {
+    toasts.show("Link copied. It replays this pattern for whoever opens it.", kind: :success)
+  } else {
+    router.replace("#{code}")
+    toasts.show("This browser wouldn't copy the link, so it's in the address bar.")
+  }
+}

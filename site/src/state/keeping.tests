@@ -1,0 +1,77 @@
+import test_tabs { BrowserTab, css, open_tab, wait }
+import ../helpers { Spot, draw, drop, has_ink, in_a, open_page }
+
+with test_tabs
+
+const own_drop: Spot = (-30.0, 20.0)
+
+// The address of a pattern with one drop, whose mirror A is a second slow.
+fn friends_link() -> Text {
+  tab = open_page(browser: "friend")
+  tab.type("Delay of mirror A", "60")
+  draw(tab, [drop])
+  tab.click("Copy link")
+  link = tab.copied() else panic("nothing was copied")
+  tab.close()
+  "/#{link.cut('#').1 else ""}"
+}
+
+fn reload(tab: BrowserTab) {
+  tab.reload()
+  wait(100ms)
+}
+
+test "a pattern and its mirrors are still there after a reload" {
+  tab = open_page()
+  tab.click("Square")
+  draw(tab, [drop])
+  tab.type("Tint of mirror D", "35")
+  reload(tab)
+  expect has_ink(tab, drop) and tab.value("Tint of mirror D") == "35" and tab.is_disabled("Undo")
+}
+
+test "a link replays its pattern in another browser" {
+  tab = open_tab(friends_link())
+  tab.set_frame_rate(20)
+  wait(500ms)
+  expect has_ink(tab, drop) and not has_ink(tab, in_a)
+  wait(1s)
+  expect has_ink(tab, in_a)
+}
+
+test "looking at a link doesn't lose the person's own pattern" {
+  link = friends_link()
+  tab = open_page()
+  draw(tab, [own_drop])
+  other = open_tab(link)
+  expect has_ink(other, drop) and not has_ink(other, own_drop)
+  reload(tab)
+  expect has_ink(tab, own_drop)
+  other.click("Undo")
+  expect has_ink(other, own_drop) and not has_ink(other, drop)
+}
+
+test "what's added to a link's pattern outlasts a reload" {
+  link = friends_link()
+  tab = open_page()
+  tab.visit(link)
+  draw(tab, [own_drop])
+  reload(tab)
+  expect has_ink(tab, drop) and has_ink(tab, own_drop)
+}
+
+test "a damaged link says so, and damaged storage gives the sample" {
+  tab = open_tab("/#AQVQ")
+  expect tab.has_text(css(".toast"), "damaged")
+  tab.store(:local, storage_key, "not a pattern")
+  tab.visit("/")
+  expect tab.has_text(css(".caption"), "Your turn")
+}
+
+test "full storage is mentioned once, and drawing goes on" {
+  tab = open_page()
+  tab.set_storage_full(true)
+  draw(tab, [drop])
+  draw(tab, [own_drop])
+  expect tab.count(css(".toast"), showing: "won't remember") == 1 and has_ink(tab, own_drop)
+}
