@@ -16,7 +16,7 @@ const memory = 8
 const brisk_speed = 0.05
 
 // A short line inside the chamber.
-pub data Dab { path: List<Vector>, width: F64, hue: Int }
+pub data Dab { path: List<Vector>, width: F64, hue: Int, begins_stroke: Bool }
 
 pub fn position(mark: Mark) -> Vector { Vector { x: F64(mark.x), y: F64(mark.y) } / steps_per_unit }
 
@@ -33,8 +33,9 @@ pub fn dab_at(marks: [Mark], index: Int, mirrors: [Edge]) -> Dab {
   recent = end_of_stroke(marks[..=index])
   Dab {
     path: folding.fold(curve(recent), mirrors),
-    width: mark.pen.brush.width * weight(recent),
+    width: mark.pen.brush.width * in_steps(weight(recent)),
     hue: mark.pen.ink.hue,
+    begins_stroke: mark.touch == :down,
   }
 }
 
@@ -72,3 +73,6 @@ fn weight(recent: [Mark]) -> F64 {
   swell = 0.3 + 0.7 * F64(recent.size) / F64(memory)
   swell * max(1.0 / (1.0 + speed / brisk_speed), 0.4) * 1.25
 }
+
+// Weights come in steps too small to see, so that a run of dabs can be painted as one line.
+fn in_steps(weight: F64) -> F64 { (weight * 16.0).round() / 16.0 }

@@ -37,8 +37,7 @@ fn pixels(layout: Layout, count: F64) -> F64 { count / layout.viewport.scale() }
 fn paint_grid(sheet: Sheet, layout: Layout) {
   sheet.context.begin_path()
   for reflection in layout.reflections {
-    sheet.extend_path(reflection.outline)
-    sheet.context.close_path()
+    sheet.extend_path(reflection.outline + reflection.outline[..1])
   }
 
   sheet.stroke(colors.grid, pixels(layout, 1.0))

@@ -24,22 +24,21 @@ pub type InkLayer {
 
 pub fn InkLayer.new() -> InkLayer { InkLayer { sheet: Sheet.offscreen() } }
 
-pub fn InkLayer.paint(edit self, scene: Scene, density: F64) {
+// Does one turn of painting, from the middle outward. Returns false if there's more to do.
+pub fn InkLayer.paint_some(edit self, scene: Scene, density: F64) -> Bool {
   counts = scene.layout.reflections.map(reflection => scene.count_shown(reflection))
   if not @can_build_on(scene, density, counts) { @start_over(scene.layout, density) }
   @add_dabs(scene)
 
-  var dabs_this_turn = 0
+  var painted = 0
   for i, reflection in scene.layout.reflections {
-    if dabs_this_turn > dabs_per_turn {
-      await sleep(0ms)
-      dabs_this_turn = 0
-    }
-
+    if painted > dabs_per_turn { return false }
     paint_dabs(@sheet, reflection, @dabs[@counts[i]..counts[i]])
-    dabs_this_turn += counts[i] - @counts[i]
+    painted += counts[i] - @counts[i]
     @counts[i] = counts[i]
   }
+
+  true
 }
 
 // Whether all the ink that's down belongs in the scene.
@@ -80,21 +79,26 @@ fn paint_dabs(sheet: Sheet, reflection: Reflection, dabs: [Dab]) {
   sheet.begin_path(reflection.outline)
   context.clip()
   sheet.enter(reflection.placement)
-  for i, dab in dabs {
-    if i == 0 or dab.hue != dabs[i - 1].hue {
-      context.stroke_style = colors.ink(dab.hue + reflection.route.tint)
-    }
-
-    context.line_width = dab.width
-    sheet.begin_path(dab.path)
-
-    // Some browsers paint nothing for a line of no length, which is what a tap makes.
-    if dab.path.size == 2 and dab.path[0] == dab.path[1] {
-      context.line_to(dab.path[0].x + 1e-4, dab.path[0].y)
-    }
-
-    context.stroke()
+  var start = 0
+  while start < dabs.size {
+    first = dabs[start]
+    count = dabs[start..].find_where(dab => dab.hue != first.hue or dab.width != first.width)
+      else (dabs.size - start)
+    begin_line(sheet, dabs[start..start + count])
+    sheet.stroke(colors.ink(first.hue + reflection.route.tint), first.width)
+    start += count
   }
 
   context.restore()
+}
+
+// Dabs that carry on from each other make one line, which is much quicker to paint than many.
+pub fn begin_line(sheet: Sheet, dabs: [Dab]) {
+  context = sheet.context
+  context.begin_path()
+  for i, dab in dabs {
+    // Some browsers paint nothing for a line of no length, so it starts a hair to one side.
+    if i == 0 or dab.begins_stroke { context.move_to(dab.path[0].x + 1e-4, dab.path[0].y) }
+    for point in dab.path[1..] { context.line_to(point.x, point.y) }
+  }
 }

@@ -9,15 +9,29 @@ import ./sparks
 // The glow is a small, blurred picture of the ink, with this many pixels to a unit of the plane.
 const glow_scale = 40.0
 
+const turns_unseen = 10
+
 pub type Painter { pub readonly sheet: Sheet, ink: InkLayer, glow: Sheet }
 
 pub fn Painter.new(canvas: HTMLCanvasElement) -> Painter {
   Painter { sheet: Sheet.on(canvas), ink: InkLayer(), glow: Sheet.offscreen() }
 }
 
-// The canvas keeps its last picture until the ink is ready, so a long repaint doesn't flicker.
-pub fn Painter.paint(edit self, scene: Scene, density: F64) {
-  await @ink.paint(scene, density)
+// The canvas keeps its last picture while the ink is repainted, so that it doesn't flicker. But if
+// that takes long, this shows what there is so far, and returns false.
+pub fn Painter.paint(edit self, scene: Scene, density: F64) -> Bool {
+  var is_complete = false
+  for _ in 0..turns_unseen {
+    is_complete = @ink.paint_some(scene, density)
+    if is_complete { break }
+    await sleep(0ms)
+  }
+
+  @compose(scene, density)
+  is_complete
+}
+
+fn Painter.compose(self, scene: Scene, density: F64) {
   viewport = scene.layout.viewport
 
   @glow.reset(viewport, glow_scale / viewport.scale())

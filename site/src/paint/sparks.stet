@@ -1,6 +1,7 @@
 // Fresh ink blossoms: it's wide and bright behind each copy's pen, and then settles.
 import browser
 import ./colors
+import ./ink_layer
 import ./scene { Scene, afterglow }
 import ./sheet { Sheet }
 import ../geometry/dab { Dab }
@@ -30,8 +31,7 @@ fn paint_spark(sheet: Sheet, scene: Scene, reflection: Reflection, dabs: [Dab]) 
     settled =
       scene.drawing.count_shown(scene.frame - afterglow / 2.pow(coat + 1), reflection.route.delay)
     context.line_width = newest.width * (1.0 + 0.35 * F64(coat))
-    context.begin_path()
-    for dab in dabs[settled..shown] { sheet.extend_path(dab.path) }
+    ink_layer.begin_line(sheet, dabs[settled..shown])
     context.stroke()
   }
 

@@ -14,7 +14,8 @@ pub action save_picture() {
   finished = Scene { layout, drawing, frame: scene.final_frame(drawing, layout) }
   canvas = document.create_element("canvas")
   var painter = Painter(canvas)
-  await painter.paint(finished, longest_side / max(layout.viewport.width, layout.viewport.height))
+  density = longest_side / max(layout.viewport.width, layout.viewport.height)
+  while not await painter.paint(finished, density) {}
   if await canvas.blob("image/png") is some(picture) {
     Files.download(File([picture], "kaleidoscope.png", type: "image/png"))
   } else {

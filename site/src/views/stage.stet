@@ -28,9 +28,11 @@ fn keep_painted(canvas: HTMLCanvasElement) {
   var painter = Painter(canvas)
   loop {
     (shown, marked) = (@current_scene, overlay.shown)
-    await painter.paint(shown, min(window.device_pixel_ratio, greatest_density))
+    is_complete = await painter.paint(shown, min(window.device_pixel_ratio, greatest_density))
     guides.paint(painter.sheet, shown.layout, marked)
-    await until @current_scene != shown or overlay.shown != marked
+    if is_complete {
+      await until @current_scene != shown or overlay.shown != marked
+    }
   }
 }
 
