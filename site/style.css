@@ -21,6 +21,14 @@ main {
   grid-template: "controls stage" 100dvh / 20rem 1fr;
 }
 
+main.stage-only {
+  grid-template: "stage" 100dvh / 100%;
+}
+
+.stage-only aside {
+  display: none;
+}
+
 .stage {
   grid-area: stage;
   position: relative;
@@ -123,6 +131,14 @@ input[type="range"] {
   min-width: 0;
   height: 1.5rem;
   margin: 0;
+}
+
+dialog {
+  width: 36rem;
+}
+
+dl.shortcuts {
+  font-size: 0.8125rem;
 }
 
 /* A phone has the stage on top, and the controls scroll under it. */

@@ -2,8 +2,10 @@
 import site
 import widgets/toasts
 import widgets/tooltips
+import ./state/commands
 import ./views/actions { Actions }
 import ./views/caption { Caption }
+import ./views/help { Help }
 import ./views/mirror_controls { MirrorControls }
 import ./views/overlay_switches { OverlaySwitches }
 import ./views/pen_picker { PenPicker }
@@ -16,7 +18,11 @@ import ./views/transport { Transport }
 const config = site.Config { base: "./" }
 
 view Page() {
-  <main class="dark">
+  <main
+    class="dark"
+    class.stage-only={not commands.shows_controls}
+    on.keydown={commands.hear(event)}
+  >
     <div class="stage">
       <Stage/>
       <Toolbar/>
@@ -31,6 +37,7 @@ view Page() {
       <OverlaySwitches/>
       <Actions/>
     </aside>
+    if commands.shows_help { <Help/> }
     <toasts.ToastList/>
     <tooltips.Tooltips/>
   </main>

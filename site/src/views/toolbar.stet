@@ -1,9 +1,10 @@
 import icons
 import ./icon_button { IconButton }
+import ../state/commands
 import ../state/studio
 
 pub view Toolbar() {
-  <div class="floating toolbar" role="group" aria-label="Drawing">
+  <div class="floating toolbar" role="group" aria-label="Tools">
     <IconButton
       label="Undo"
       icon={icons.undo_2}
@@ -21,6 +22,16 @@ pub view Toolbar() {
       icon={icons.trash_2}
       disabled={studio.pattern.drawing.is_empty()}
       on.click={studio.clear()}
+    />
+    <IconButton
+      label={if commands.shows_controls { "Hide the controls" } else { "Show the controls" }}
+      icon={if commands.shows_controls { icons.maximize } else { icons.sliders_horizontal }}
+      on.click={commands.run(:controls)}
+    />
+    <IconButton
+      label="How it works"
+      icon={icons.circle_question_mark}
+      on.click={commands.run(:help)}
     />
   </div>
 }

@@ -1,0 +1,40 @@
+import test_tabs { css, role, wait }
+import ../helpers { draw, drop, has_ink, in_a, open_page }
+
+with test_tabs
+
+test "keys replay, step a frame at a time, clear and undo" {
+  tab = open_page()
+  draw(tab, [drop])
+  tab.press("r")
+  tab.press("p")
+  for _ in 0..24 { tab.press(".") }
+  expect tab.value("Frame") == "24" and has_ink(tab, in_a)
+  tab.press(",")
+  expect tab.value("Frame") == "23" and not has_ink(tab, in_a)
+  tab.press("c")
+  expect not has_ink(tab, drop)
+  tab.press("ctrl+z")
+  expect has_ink(tab, drop)
+}
+
+test "with the controls hidden, the pattern fills the window" {
+  tab = open_page()
+  draw(tab, [drop])
+  tab.click("Hide the controls")
+  wait(100ms)
+  expect tab.bounding_box(css("canvas")).width == 1280.0 and has_ink(tab, drop)
+  expect not tab.is_visible("Square")
+  tab.press("f")
+  expect tab.is_visible("Square")
+}
+
+test "the help opens and closes, and keys do nothing behind it" {
+  tab = open_page()
+  draw(tab, [drop])
+  tab.click("How it works")
+  expect tab.has_text(role(:dialog), "quickest route")
+  tab.press("c")
+  tab.press("escape")
+  expect not tab.is_visible(role(:dialog)) and has_ink(tab, drop)
+}
