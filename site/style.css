@@ -10,10 +10,14 @@
   --quick-mirror: #cfd6f2;
   --slow-mirror: #ffc861;
   --font-heading: "Iowan Old Style", "Palatino Linotype", Palatino, Georgia, serif;
+  background: var(--night);
 }
 
 main {
   --secondary: #24233d;
+  --popover: #1d1c35;
+  --card: #1d1c35;
+  --border: #302f4d;
   --muted: #24233d;
   --accent: #2e2d4c;
   --muted-foreground: #a7a8c6;
@@ -101,7 +105,7 @@ h1 span {
   display: block;
   color: var(--slow-mirror);
   font-style: italic;
-  text-shadow: 0.14em 0 #ff8a6b59, 0.28em 0 #e77fe033;
+  text-shadow: 0.2em 0 0.1em #ff8a6b59, 0.45em 0 0.2em #e77fe04d;
 }
 
 aside h2 {
@@ -131,6 +135,10 @@ input[type="range"] {
   min-width: 0;
   height: 1.5rem;
   margin: 0;
+}
+
+.toasts {
+  --toasts-inset: 4rem 0.75rem auto auto;
 }
 
 dialog {

@@ -143,3 +143,16 @@ test "a slow mirror is drawn in gold, until the mirrors are hidden" {
   tab.click("Show mirrors")
   expect not has_ink(tab, (-72.0, 30.0))
 }
+
+test "the page fits a phone, with a chamber that a finger can draw in" {
+  tab = open_page()
+  tab.resize(390, 800)
+  wait(100ms)
+  expect not tab.overflows_horizontally(css("html, aside, .floating"))
+
+  // The triangle's side is 150 pixels, so mirror C is 43 below the middle.
+  finger_down(tab, (10.0, 20.0), 1)
+  tab.finger_up()
+  wait(100ms)
+  expect has_ink(tab, (10.0, 20.0)) and has_ink(tab, (10.0, 66.6))
+}

@@ -12,10 +12,10 @@ pub type Zoom = Int where 40 <= it <= 200
 pub data Viewport { width: F64, height: F64, zoom: Zoom = 100 } where width >= 1.0 and height >= 1.0
 
 // Pixels to a unit of the plane. It follows the shorter side, unless that would fill a long, thin
-// window with thousands of cells.
+// window with thousands of cells. A phone has fewer cells, to leave room for a finger.
 pub fn Viewport.scale(self) -> F64 {
   side = max(min(@width, @height), max(@width, @height) / 2.5)
-  side / 4.0 * F64(@zoom) / 100.0
+  max(side / 4.0, min(side / 2.6, 150.0)) * F64(@zoom) / 100.0
 }
 
 pub fn Viewport.to_plane(self, x: F64, y: F64) -> Vector {
@@ -71,7 +71,7 @@ fn is_outside(points: [Vector], outline: [Vector]) -> Bool {
 // A wedge has no middle, so its center is a spot that's well out from the tip, but on the screen.
 pub fn Layout.center_of(self, placement: Placement) -> Vector {
   if @shape is not :wedge(_) { return placement.origin }
-  radius = 0.36 * min(@viewport.width, @viewport.height) / @viewport.scale()
+  radius = 0.31 * min(@viewport.width, @viewport.height) / @viewport.scale()
   placement.place(Vector { y: -radius })
 }
 

@@ -19,6 +19,10 @@ pub fn paint(sheet: Sheet, layout: Layout, guides: Guides) {
   if guides.shows_mirrors { paint_grid(sheet, layout) }
   if guides.traced is some(reflection) { paint_route(sheet, layout, reflection) }
   if guides.shows_mirrors {
+    // A dark border keeps the mirrors apart from the ink.
+    sheet.begin_path(layout.reflections[0].outline)
+    sheet.context.close_path()
+    sheet.stroke(colors.night, pixels(layout, 7.0))
     for mirror in layout.shape.mirrors() {
       paint_mirror(sheet, layout, mirror, guides.glazing.glass(mirror).delay > 0)
     }
@@ -47,7 +51,6 @@ fn paint_mirror(sheet: Sheet, layout: Layout, mirror: Mirror, is_slow: Bool) {
   edge = plane.mirror_edge(layout.shape.chamber(), mirror)
   color = if is_slow { colors.slow_mirror } else { colors.quick_mirror }
   sheet.begin_path([edge.from, edge.to])
-  sheet.stroke(colors.night, pixels(layout, 7.0))
   sheet.stroke(color, pixels(layout, if is_slow { 3.5 } else { 2.0 }))
 
   // The letter stands just outside the mirror, level with the chamber's center.

@@ -10,6 +10,7 @@ p {
   padding: 0.45rem 1rem;
   border-radius: 1.1rem;
   background: var(--floating);
+  box-shadow: 0 0 0 1px #ffc86180;
   font-size: 0.9375rem;
   text-align: center;
 }

@@ -10,7 +10,7 @@ live message: Text? = if studio.pattern.drawing.is_full() {
 } else if overlay.shown.shows_delays {
   "Each number is a delay in frames. Point at a cell to see its route."
 } else if studio.shows_sample {
-  "Your turn. Draw between the mirrors, and watch the slow one lag."
+  "Your turn. Draw between the mirrors."
 } else if studio.pattern.drawing.is_empty() {
   "Draw between the mirrors."
 } else {
