@@ -156,3 +156,22 @@ test "the page fits a phone, with a chamber that a finger can draw in" {
   wait(100ms)
   expect has_ink(tab, (10.0, 20.0)) and has_ink(tab, (10.0, 66.6))
 }
+
+test "leaving the window ends a stroke" {
+  tab = open_page()
+  point_at(tab, (-40.0, 30.0))
+  tab.pointer_down()
+  tab.hide()
+  tab.show()
+  point_at(tab, (40.0, 30.0))
+  tab.pointer_up()
+  wait(100ms)
+  expect has_ink(tab, (-40.0, 30.0)) and not has_ink(tab, (0.0, 30.0))
+}
+
+test "the right button doesn't draw" {
+  tab = open_page()
+  point_at(tab, drop)
+  tab.right_click(css("canvas"))
+  expect tab.is_disabled("Clear")
+}

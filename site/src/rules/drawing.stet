@@ -28,8 +28,10 @@ pub type Coordinate = Int where -farthest <= it <= farthest
 // No screen shows this far, at any zoom.
 pub const farthest = 15_000
 
-// The clock runs only while something moves, so no drawing comes near this limit of 200 days.
-pub type Frame = Int where 0 <= it <= 1 << 30
+// This is 200 days. The clock runs only while something moves, so only a made-up link gets here.
+pub const max_frame = 1 << 30
+
+pub type Frame = Int where 0 <= it <= max_frame
 
 pub type Touch = down | move | up
 

@@ -13,6 +13,8 @@ var stroke: Stroke? = none
 pub live is_drawing = @stroke is not none
 
 pub fn press(event: PointerEvent) {
+  // A pointer that comes down twice was lifted unheard, so it starts afresh.
+  release(event)
   if event.button != 0 or @is_drawing or studio.pattern.drawing.is_full() { return }
   studio.begin_stroke()
   tip = studio.viewport.to_plane(event.x, event.y)
@@ -37,4 +39,12 @@ pub fn lift() {
   tip = @stroke?.tip else return
   @stroke = none
   studio.add_mark(tip, :up)
+}
+
+// A button that's let go in another window may never be reported.
+task lift_on_leaving {
+  loop {
+    await Window.wait_for(["blur", "visibilitychange"])
+    lift()
+  }
 }

@@ -1,5 +1,6 @@
 import test_tabs { BrowserTab, css, open_tab, wait }
 import ../helpers { Spot, draw, drop, has_ink, in_a, open_page }
+import ../rules/drawing { Drawing, Mark, Pen, max_frame }
 
 with test_tabs
 
@@ -74,4 +75,14 @@ test "full storage is mentioned once, and drawing goes on" {
   draw(tab, [drop])
   draw(tab, [own_drop])
   expect tab.count(css(".toast"), showing: "won't remember") == 1 and has_ink(tab, own_drop)
+}
+
+test "a made-up link whose clock is at its limit can still be drawn on" {
+  var late = Drawing()
+  late.add(Mark { x: 0, y: 0, frame: max_frame, touch: :down, pen: Pen {} })
+  tab = open_tab("/#{pattern_code.encode(Pattern { drawing: late })}")
+  tab.press_in("Frame", "end")
+  draw(tab, [drop])
+  wait(100ms)
+  expect has_ink(tab, drop)
 }

@@ -2,7 +2,7 @@
 import ./hand
 import ./studio
 import ../paint/scene
-import ../rules/drawing { Frame }
+import ../rules/drawing { Frame, max_frame }
 import ../rules/mirror { frames_per_second }
 
 // A hidden tab gets no frames, so a longer gap than this counts as this.
@@ -30,7 +30,7 @@ live is_resting = @is_looping and @frame == @last_frame and @last_frame > 0
 // the end of the drawing, so that marks stay in order.
 pub fn record() -> Frame {
   play_from(max(@frame, studio.pattern.drawing.last_frame()))
-  @playhead
+  min(@playhead, max_frame)
 }
 
 pub fn replay() { play_from(0) }
