@@ -138,3 +138,25 @@ pub proof fn one_cell_to_a_place(one: Cell, other: Cell) {
   require one.is_sound() and other.is_sound()
   claim one.coincides_with(other) == (one == other)
 }
+
+// Whether two cells have one of their mirrors in the same place.
+spec fn Cell.shares(self, mirror: Mirror, other: Cell) -> Bool {
+  match (self, other, mirror) {
+    (:wedge(one), :wedge(two), :a) => one.petals == two.petals and one.a == two.a
+    (:wedge(one), :wedge(two), :b) => one.petals == two.petals and one.b == two.b
+    (:square(one), :square(two), :a) => one.a == two.a and one.b == two.b and one.d == two.d
+    (:square(one), :square(two), :b) => one.b == two.b and one.a == two.a and one.c == two.c
+    (:square(one), :square(two), :c) => one.c == two.c and one.b == two.b and one.d == two.d
+    (:square(one), :square(two), :d) => one.d == two.d and one.a == two.a and one.c == two.c
+    (:triangle(one), :triangle(two), :a) => one.b == two.b and one.c == two.c
+    (:triangle(one), :triangle(two), :b) => one.c == two.c and one.a == two.a
+    (:triangle(one), :triangle(two), :c) => one.a == two.a and one.b == two.b
+    else => false
+  }
+}
+
+// A bounce gives the one other cell that stands against the same mirror.
+pub proof fn a_bounce_is_a_reflection(cell: Cell, mirror: Mirror, other: Cell) {
+  require cell.is_sound() and other.is_sound() and other != cell
+  claim cell.shares(mirror, other) == (cell.across(mirror) == other)
+}
