@@ -175,3 +175,11 @@ test "the right button doesn't draw" {
   tab.right_click(css("canvas"))
   expect tab.is_disabled("Clear")
 }
+
+test "random use breaks nothing" {
+  set_time_limit(120s)
+  tab = open_page()
+  tab.set_frame_rate(4)
+  draw(tab, [drop, in_b])
+  tab.run_random_steps(60)
+}
