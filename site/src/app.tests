@@ -64,7 +64,9 @@ test "a square has four mirrors, and a wedge has two and keeps its petals" {
 test "a drawing stays where it is when the shape changes, and grows with the size" {
   tab = open_page()
   draw(tab, [drop])
+  tab.press_in("Frame", "end")
   tab.click("Square")
+  expect tab.value("Frame") == "0"
   wait(1s)
   expect has_ink(tab, drop) and has_ink(tab, (134.0, 20.0)) and not has_ink(tab, in_c)
   tab.type("Size", "200")
@@ -133,6 +135,20 @@ test "pointing at a cell tells its quickest route, and what that adds up to" {
   expect tab.texts(css(".caption")) == ["A → B → A · 78 frames late · tint −90°"]
   tab.hover("Square")
   expect tab.has_text(css(".caption"), "Point at a cell")
+}
+
+test "cells are labeled alike just when their delays are alike" {
+  tab = open_page()
+  tab.click("Square")
+  tab.click("Show delays")
+
+  // This is a strip through each label in the middle row, from left to right.
+  labels = [-432.0, -288.0, -144.0, 0.0, 144.0, 288.0].map(x => {
+    List.filled_by(12, i => color_at(tab, (x - 6.0 + F64(i), 0.0)))
+  })
+
+  // Their delays are 48, 24, 24, 0, 0 and 24.
+  expect labels.map(label => labels.find(label)) == [0, 1, 1, 3, 3, 1]
 }
 
 test "a slow mirror is drawn in gold, until the mirrors are hidden" {

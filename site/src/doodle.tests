@@ -22,6 +22,8 @@ test "the page opens on a sample that plays, and the first stroke replaces it" w
   wait(100ms)
   expect has_ink(tab, drop) and not has_ink(tab, in_sample)
   expect tab.texts(css(".caption p")) == []
+  tab.click("Undo")
+  expect has_ink(tab, in_sample) and not has_ink(tab, drop)
 }
 
 test "the sample follows the shape, and still makes way" with test_tabs {
