@@ -154,6 +154,14 @@ dl.shortcuts {
   main {
     grid-template: "stage" 60dvh "controls" 40dvh / 100%;
   }
+}
+
+/* The controls are packed closer wherever they'd otherwise have to scroll. */
+@media (width < 44rem) or (height < 47rem) {
+  aside {
+    gap: 0.9rem;
+    padding-block: 0.9rem;
+  }
 
   h1 {
     font-size: 1.2rem;

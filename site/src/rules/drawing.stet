@@ -1,6 +1,6 @@
 // What the person has drawn and when, and how much of it a late copy shows.
 
-// This keeps a repaint to a few seconds at worst, and a link to about 50 KB.
+// This keeps a repaint to seconds, and a link to about 50 KB.
 pub const max_marks = 12_000
 
 // The hue is an angle on the OKLCH color wheel, where equal turns look about equal.

@@ -120,7 +120,7 @@ fn Route.is_better_than(self, other: Route) -> Bool {
 }
 
 // The cells within reach make a square or a hexagon, whose sides lie along the grid. The proof
-// depends on that: the quickest route between two cells of a plain rectangle may leave it.
+// depends on that: the quickest route between two triangles on a screen may leave that screen.
 pub fn is_within(cell: Cell, reach: Reach) -> Bool {
   match cell {
     :wedge(_) => true

@@ -15,7 +15,7 @@ const preview_frames = 4 * frames_per_second
 const loop_rest = 2s
 
 // The page opens with the ripple under way, so that its first picture isn't empty.
-const opening_frame = 50
+const opening_frame = 70
 
 var playhead = if wants_stillness() { Int.max_value() } else { opening_frame }
 var is_paused = false
