@@ -35,3 +35,9 @@ pub fn Glazing.glass(self, mirror: Mirror) -> edit Glass {
     :d => @d
   }
 }
+
+// The search and its claims both look glass up here, so they'd share a mix-up.
+pub proof fn each_mirror_has_its_own_glass(glazing: Glazing) {
+  claim glazing.glass(:a) == glazing.a and glazing.glass(:b) == glazing.b
+  claim glazing.glass(:c) == glazing.c and glazing.glass(:d) == glazing.d
+}

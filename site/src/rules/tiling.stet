@@ -19,11 +19,14 @@ pub fn tile(shape: Shape, glazing: Glazing, reach: Reach) -> Map<Cell, Route> {
   }
 
   // Each cell's route leads to it, and its delay and tint are the totals along that route.
-  claim every cell, route in result { route.is_true_to(cell, shape, glazing) }
+  claim every cell, route in result {
+    route.is_true_to(cell, shape, glazing) and is_within(cell, reach)
+  }
 
   // Take any route at all, even one that strays out of reach on its way. If it ends within reach,
-  // then its cell is here, with a delay that's no longer than that route's.
-  claim every bounces: List<Mirror> { is_no_quicker(bounces, result, shape, glazing, reach) }
+  // then its cell is here, with a delay that's no longer than that route's. And if the two are
+  // equally quick, that route doesn't win the tie.
+  claim every bounces: List<Mirror> { is_no_better(bounces, result, shape, glazing, reach) }
 
   var search = Search(shape, glazing, reach)
   while not search.pending.is_empty() { search.settle_first() }
@@ -37,12 +40,21 @@ pub fn tile(shape: Shape, glazing: Glazing, reach: Reach) -> Map<Cell, Route> {
   }
 
   prove every bounces: List<Mirror> {
-    is_no_quicker(bounces, search.routes, shape, glazing, reach)
+    is_no_better(bounces, search.routes, shape, glazing, reach)
   } by {
-    settled_routes_are_quickest(bounces, search)
+    settled_routes_are_best(bounces, search)
   }
 
   search.routes
+}
+
+// A cell's route, and so its delay and its tint, are the same on every screen that shows it.
+pub proof fn reach_changes_no_route(shape: Shape, glazing: Glazing, one: Reach, other: Reach) {
+  claim if tile(shape, glazing, one) returns these and tile(shape, glazing, other) returns those {
+    every cell, route in these {
+      if those.has(cell) { those[cell] == route }
+    }
+  }
 }
 
 // The best routes so far, and the cells whose neighbors have yet to hear of them.
@@ -53,7 +65,7 @@ type Search {
   routes: Map<Cell, Route>,
   pending: Deque<Cell>,
 }
-  claim @routes.has(@shape.chamber()) and @routes[@shape.chamber()].delay == 0
+  claim @routes.has(@shape.chamber()) and @routes[@shape.chamber()] == Route {}
   claim every cell, route in @routes {
     route.is_true_to(cell, @shape, @glazing) and is_within(cell, @reach)
   }
@@ -101,7 +113,11 @@ fn Search.bounce(edit self, cell: Cell, mirror: Mirror) {
   next = cell.across(mirror)
   if not is_within(next, @reach) { return }
   route = @routes[cell].then(mirror, @glazing)
-  if @routes.get(next) is some(known) and not route.is_better_than(known) { return }
+  if @routes.get(next) is some(known) {
+    proof comparing_follows_the_rule(route, known, @glazing)
+    if not route.is_better_than(known) { return }
+  }
+
   @routes[next] = route
   @pending.push_back(next)
 }
@@ -159,7 +175,7 @@ pub spec fn Route.is_true_to(self, cell: Cell, shape: Shape, glazing: Glazing) -
     and @tint == @bounces.sum(mirror => glazing.glass(mirror).tint)
 }
 
-pub spec fn is_no_quicker(
+pub spec fn is_no_better(
   bounces: [Mirror],
   routes: Map<Cell, Route>,
   shape: Shape,
@@ -170,5 +186,23 @@ pub spec fn is_no_quicker(
 
   cell = end_of(bounces, shape)
   not is_within(cell, reach)
-    or (routes.has(cell) and routes[cell].delay <= delay_of(bounces, glazing))
+    or (routes.has(cell) and not beats(bounces, routes[cell].bounces, glazing))
+}
+
+// The quicker route wins, then the one with fewer bounces, and then the first in the alphabet.
+pub spec fn beats(one: [Mirror], other: [Mirror], glazing: Glazing) -> Bool {
+  opaque
+
+  if delay_of(one, glazing) != delay_of(other, glazing) {
+    return delay_of(one, glazing) < delay_of(other, glazing)
+  }
+
+  if one.size != other.size { return one.size < other.size }
+  is_alphabetically_before(one, other)
+}
+
+pub spec fn is_alphabetically_before(one: [Mirror], other: [Mirror]) -> Bool {
+  any i in 0..min(one.size, other.size) {
+    one[..i] == other[..i] and one[i].letter < other[i].letter
+  }
 }

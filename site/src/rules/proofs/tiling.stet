@@ -1,4 +1,4 @@
-// Why the search in tiling.stet finds the quickest of all routes, though it looks at few of them.
+// Why the search in tiling.stet finds the best of all routes, though it looks at few of them.
 part of tiling
 
 // No list is longer than this, so it leaves no route out. It shows that no coordinate overflows.
@@ -21,6 +21,52 @@ spec fn is_corner_near(corner: Corner, limit: Int) -> Bool {
   -limit <= corner.x <= limit and -limit <= corner.y <= limit
 }
 
+proof fn comparing_follows_the_rule(one: Route, other: Route, glazing: Glazing) {
+  require one.delay == delay_of(one.bounces, glazing)
+  require other.delay == delay_of(other.bounces, glazing)
+  claim one.is_better_than(other) == beats(one.bounces, other.bounces, glazing)
+}
+
+// Of two different routes, exactly one beats the other.
+proof fn one_route_wins(one: [Mirror], other: [Mirror], glazing: Glazing) {
+  about beats(one, other, glazing)
+  claim not (beats(one, other, glazing) and beats(other, one, glazing))
+  claim beats(one, other, glazing) or beats(other, one, glazing) or one == other
+
+  if one.size == other.size { the_alphabet_decides(one, other) }
+}
+
+proof fn the_alphabet_decides(one: [Mirror], other: [Mirror]) {
+  require one.size == other.size
+  claim one == other or is_alphabetically_before(one, other) or is_alphabetically_before(other, one)
+
+  if one.is_empty() { return }
+  last = one.size - 1
+  the_alphabet_decides(one[..last], other[..last])
+  prove if one[..last] == other[..last] and one[last] == other[last] { one == other }
+}
+
+proof fn winning_is_transitive(
+  first: [Mirror],
+  second: [Mirror],
+  third: [Mirror],
+  glazing: Glazing,
+) {
+  about beats(first, second, glazing), beats(second, third, glazing)
+  claim if beats(first, second, glazing) and beats(second, third, glazing) {
+    beats(first, third, glazing)
+  }
+}
+
+proof fn a_bounce_keeps_the_winner(
+  one: [Mirror],
+  other: [Mirror],
+  mirror: Mirror,
+  glazing: Glazing,
+) {
+  claim beats(one + [mirror], other + [mirror], glazing) == beats(one, other, glazing)
+}
+
 // One more bounce from this cell would help none of its neighbors.
 spec fn is_settled(cell: Cell, routes: Map<Cell, Route>, glazing: Glazing, reach: Reach) -> Bool {
   every mirror: Mirror { is_settled_across(cell, mirror, routes, glazing, reach) }
@@ -37,12 +83,12 @@ spec fn is_settled_across(
   routes.has(cell)
     and (not is_within(next, reach)
       or (routes.has(next)
-        and routes[next].delay <= routes[cell].delay + glazing.glass(mirror).delay))
+        and not beats(routes[cell].bounces + [mirror], routes[next].bounces, glazing)))
 }
 
-proof fn settled_routes_are_quickest(bounces: [Mirror], search: Search) {
+proof fn settled_routes_are_best(bounces: [Mirror], search: Search) {
   require bounces.size <= longest_route and search.pending.is_empty()
-  claim is_no_quicker(bounces, search.routes, search.shape, search.glazing, search.reach)
+  claim is_no_better(bounces, search.routes, search.shape, search.glazing, search.reach)
   decreases bounces.size
 
   Search { shape, glazing, reach, routes, .. } = search
@@ -53,15 +99,18 @@ proof fn settled_routes_are_quickest(bounces: [Mirror], search: Search) {
   if not is_within(to, reach) { return }
 
   if is_within(from, reach) {
-    settled_routes_are_quickest(earlier, search)
+    settled_routes_are_best(earlier, search)
     prove is_settled_across(from, last, routes, glazing, reach)
+    a_bounce_keeps_the_winner(earlier, routes[from].bounces, last, glazing)
+    prove earlier + [last] == bounces
   } else {
     // The last bounce came back in through a wall. Folding the route over that wall gives a shorter
     // one to the same cell, which is no slower.
     wall = wall_passed(from, reach)
     folding_keeps_the_end(earlier, wall, shape, glazing)
     crossing_reflects(from, last, wall)
-    settled_routes_are_quickest(folded(earlier, wall, shape), search)
+    settled_routes_are_best(folded(earlier, wall, shape), search)
+    prove beats(folded(earlier, wall, shape), bounces, glazing)
   }
 }
 
