@@ -1,4 +1,5 @@
-import ../rules/mirror { Glass }
+import ../model { Image, Model, distance }
+import ../rules/mirror { Delay, Glass }
 
 type Pixels = Int where 1 <= it <= 4000
 type Percent = Int where 0 <= it <= 100
@@ -59,4 +60,62 @@ test "mirror A is on the left" (shape: Shape) {
   image = plane.mirror_edge(shape.chamber(), :a).reflect(inside)
   expect image.x < 0.0
   expect layout.reflection_at(image)?.route.bounces == [:a]
+}
+
+// Returns the most bounces that any copy takes.
+fn expect_as_in_the_model(shape: Shape, glazing: Glazing, viewport: Viewport) -> Int {
+  scale = viewport.scale()
+  model = Model(shape, glazing, scale)
+  (x, y) = model.landmark()
+  var unmatched = model.images(viewport.width, viewport.height)
+  var most_bounces = 0
+  for reflection in Layout(shape, glazing, viewport).reflections {
+    Route { bounces, delay, tint } = reflection.route
+    image = Image { route: bounces.map(mirror => mirror.letter).join(""), delay, tint }
+    expect unmatched.has(image)
+    unmatched.retain(other => other != image)
+    placed = reflection.placement.place(Vector { x, y } / scale) * scale
+    expect distance((placed.x, placed.y), model.place(image, (x, y))) < 1e-6
+    most_bounces = max(most_bounces, bounces.size)
+  }
+
+  for image in unmatched {
+    (across, down) = model.place(image, (x, y))
+    expect across.abs() > viewport.width / 2.0 or down.abs() > viewport.height / 2.0
+  }
+
+  most_bounces
+}
+
+const smallest_cells = Viewport { width: 960.0, height: 800.0, zoom: 40 }
+
+fn glazed(a: Delay, b: Delay, c: Delay, d: Delay) -> Glazing {
+  Glazing {
+    a: Glass { delay: a, tint: 1 },
+    b: Glass { delay: b, tint: -17 },
+    c: Glass { delay: c, tint: 53 },
+    d: Glass { delay: d, tint: 90 },
+  }
+}
+
+test "ties are broken as in the model, out to the longest routes on a screen" {
+  for glazing in [glazed(0, 0, 0, 0), glazed(1, 1, 1, 1), glazed(2, 1, 1, 0), glazed(0, 2, 0, 1)] {
+    for shape in [Shape.triangle, Shape.square, Shape.wedge(16)] {
+      expect expect_as_in_the_model(shape, glazing, smallest_cells) >= 14
+    }
+  }
+}
+
+test "any screen has the model's copies, with their routes, delays and tints" (
+  shape: Shape,
+  glazing: Glazing,
+  width: Pixels,
+  height: Pixels,
+  zoom: Zoom,
+) {
+  _ = expect_as_in_the_model(shape, glazing, Viewport {
+    width: F64(width),
+    height: F64(height),
+    zoom,
+  })
 }
