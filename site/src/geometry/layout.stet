@@ -2,7 +2,7 @@
 import ./plane { Placement }
 import ./vector { Vector }
 import ../rules/cell { Cell, Shape }
-import ../rules/mirror { Glazing }
+import ../rules/mirror { Glazing, Mirror }
 import ../rules/tiling { Reach, Route }
 
 // The size of the cells, in percent.
@@ -44,14 +44,58 @@ pub fn Reflection.has(self, point: Vector) -> Bool {
 }
 
 // The chamber is the first of the reflections.
-pub data Layout { shape: Shape, viewport: Viewport, reflections: List<Reflection> }
+pub type Layout {
+  pub readonly shape: Shape,
+  pub readonly glazing: Glazing,
+  pub readonly viewport: Viewport,
+  pub readonly reflections: List<Reflection>,
+}
+  // No place has two copies.
+  claim every i, one in @reflections {
+    every j, other in @reflections { i == j or not one.cell.coincides_with(other.cell) }
+  }
+  // Each copy has the best route to its own cell, with that route's delay and tint.
+  claim every it in @reflections { it.route.is_best_to(it.cell, @shape, @glazing) }
+  // It's cut to that cell's outline, and placed there.
+  claim every it in @reflections {
+    identical(it.outline, plane.corners(it.cell))
+      and identical(it.placement, Placement(@shape.chamber(), it.cell))
+  }
 
 pub fn Layout.new(shape: Shape, glazing: Glazing, viewport: Viewport) -> Layout {
+  claim result.shape == shape and result.glazing == glazing and identical(result.viewport, viewport)
+
+  // A cell that any route ends in is left out only if it's out of reach or off the screen.
+  claim every bounces: List<Mirror> {
+    cell = tiling.end_of(bounces, shape)
+    if tiling.is_within(cell, viewport.reach())
+        and overlap(plane.corners(cell), viewport.outline()) {
+      any it in result.reflections { it.cell == cell }
+    }
+  }
+
   screen = viewport.outline()
   var reflections = List<Reflection>()
-  for cell, route in tiling.tile(shape, glazing, viewport.reach()) {
+  routes = tiling.tile(shape, glazing, viewport.reach())
+  for cell, route in routes {
+    invariant every it in reflections { routes.get(it.cell) == it.route and not _rest.has(it.cell) }
+    invariant every i, one in reflections {
+      every j, other in reflections { i == j or one.cell != other.cell }
+    }
+
+    invariant every it in reflections {
+      identical(it.outline, plane.corners(it.cell))
+        and identical(it.placement, Placement(shape.chamber(), it.cell))
+    }
+
+    invariant every done, _ in routes {
+      if not _rest.has(done) and overlap(plane.corners(done), screen) {
+        any it in reflections { it.cell == done }
+      }
+    }
+
     outline = plane.corners(cell)
-    if is_outside(outline, screen) or is_outside(screen, outline) { continue }
+    if not overlap(outline, screen) { continue }
     reflections.push(Reflection {
       cell,
       route,
@@ -60,10 +104,14 @@ pub fn Layout.new(shape: Shape, glazing: Glazing, viewport: Viewport) -> Layout 
     })
   }
 
-  Layout { shape, viewport, reflections }
+  Layout { shape, glazing, viewport, reflections }
 }
 
 // Two convex outlines are apart just if one of them has a side that the other is wholly outside.
+fn overlap(one: [Vector], other: [Vector]) -> Bool {
+  not is_outside(one, other) and not is_outside(other, one)
+}
+
 fn is_outside(points: [Vector], outline: [Vector]) -> Bool {
   plane.sides(outline).any(side => points.all(point => side.depth(point) <= 0.0))
 }

@@ -175,6 +175,13 @@ pub spec fn Route.is_true_to(self, cell: Cell, shape: Shape, glazing: Glazing) -
     and @tint == @bounces.sum(mirror => glazing.glass(mirror).tint)
 }
 
+// It's true to the cell, and no other route that ends there beats it.
+pub spec fn Route.is_best_to(self, cell: Cell, shape: Shape, glazing: Glazing) -> Bool {
+  @is_true_to(cell, shape, glazing) and every bounces: List<Mirror> {
+    if end_of(bounces, shape) == cell { not beats(bounces, @bounces, glazing) }
+  }
+}
+
 pub spec fn is_no_better(
   bounces: [Mirror],
   routes: Map<Cell, Route>,
