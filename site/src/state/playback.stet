@@ -1,7 +1,7 @@
 // The clock. It stops once every copy has caught up, so a replay skips the time spent thinking.
 import ./hand
 import ./studio
-import ../paint/scene
+import ../paint/scene { Scene }
 import ../rules/drawing { Frame, max_frame }
 import ../rules/mirror { frames_per_second }
 
@@ -25,6 +25,19 @@ pub live last_frame = scene.final_frame(studio.pattern.drawing, studio.cells)
 pub live frame = min(@playhead, @last_frame)
 pub live is_playing = not @is_paused and (@frame < @last_frame or @is_resting)
 live is_resting = @is_looping and @frame == @last_frame and @last_frame > 0
+
+pub live current_scene = Scene {
+  layout: studio.cells,
+  drawing: studio.pattern.drawing,
+  frame: @frame,
+}
+
+// The clock never stops by itself, or rests in a loop, while a copy is still behind.
+tested claim if not @is_paused and (not @is_playing or @is_resting) {
+  studio.cells.reflections.all(
+    it => @current_scene.count_shown(it) == studio.pattern.drawing.marks.size
+  )
+}
 
 // Gives the frame for a mark that's being drawn now. In the middle of a replay, the clock skips to
 // the end of the drawing, so that marks stay in order.

@@ -2,7 +2,6 @@
 import browser
 import ../paint/guides
 import ../paint/painter { Painter }
-import ../paint/scene { Scene }
 import ../state/hand
 import ../state/overlay
 import ../state/playback
@@ -10,12 +9,6 @@ import ../state/studio
 
 // A denser screen would cost more to paint than anyone could see.
 const greatest_density = 2.0
-
-live current_scene = Scene {
-  layout: studio.cells,
-  drawing: studio.pattern.drawing,
-  frame: playback.frame,
-}
 
 fn measure(canvas: HTMLCanvasElement) {
   box = canvas.get_bounding_client_rect()
@@ -27,11 +20,11 @@ fn keep_painted(canvas: HTMLCanvasElement) {
   ResizeObserver(_ => measure(canvas)).observe(canvas)
   var painter = Painter(canvas)
   loop {
-    (shown, marked) = (@current_scene, overlay.shown)
+    (shown, marked) = (playback.current_scene, overlay.shown)
     is_complete = await painter.paint(shown, min(window.device_pixel_ratio, greatest_density))
     guides.paint(painter.sheet, shown.layout, marked)
     if is_complete {
-      await until @current_scene != shown or overlay.shown != marked
+      await until playback.current_scene != shown or overlay.shown != marked
     }
   }
 }
