@@ -6,6 +6,7 @@ import ./sheet { Sheet }
 import ../geometry/dab { Dab }
 import ../geometry/folding
 import ../geometry/layout { Layout, Reflection }
+import ../rules/cell { Shape }
 import ../rules/drawing { Mark }
 
 // A long repaint lets the browser take input after about this many dabs.
@@ -13,7 +14,6 @@ const dabs_per_turn = 15_000
 
 pub type InkLayer {
   pub readonly sheet: Sheet,
-  // There's one for each mark.
   pub readonly dabs: List<Dab> = [],
   marks: List<Mark> = [],
   layout: Layout? = none,
@@ -21,17 +21,64 @@ pub type InkLayer {
   // How many dabs each of the layout's reflections has been given.
   counts: List<Size> = [],
 }
+  // There's a dab for each mark, and none is left over from another drawing or another shape.
+  claim if @layout is some(layout) {
+    @counts.size == layout.reflections.size and are_dabs_of(@dabs, @marks, layout.shape)
+  }
+
+spec fn are_dabs_of(dabs: [Dab], marks: [Mark], shape: Shape) -> Bool {
+  dabs.size == marks.size and every i, it in dabs {
+    identical(it, dab.dab_at(marks[..=i], i, folding.mirror_edges(shape)))
+  }
+}
 
 pub fn InkLayer.new() -> InkLayer { InkLayer { sheet: Sheet.offscreen() } }
 
+// Whether each copy has been given just the marks that it shows in the scene.
+pub spec fn InkLayer.shows(self, scene: Scene) -> Bool {
+  @layout?.shape == scene.layout.shape
+    and @marks == scene.drawing.marks
+    and @counts == scene.layout.reflections.map(reflection => scene.count_shown(reflection))
+}
+
 // Does one turn of painting, from the middle outward. Returns false if there's more to do.
 pub fn InkLayer.paint_some(edit self, scene: Scene, density: F64) -> Bool {
+  claim if result { @shows(scene) }
+
+  // Ink is kept only from the same layout.
+  claim InkLayer.start_over called or old @layout == scene.layout
+  claim before InkLayer.catch_up(_, reflections, _) {
+    identical(reflections, scene.layout.reflections)
+  }
+
   counts = scene.layout.reflections.map(reflection => scene.count_shown(reflection))
   if not @can_build_on(scene, density, counts) { @start_over(scene.layout, density) }
   @add_dabs(scene)
+  @catch_up(scene.layout.reflections, counts)
+}
+
+fn InkLayer.catch_up(edit self, reflections: [Reflection], counts: [Size]) -> Bool {
+  proved require @counts.size == reflections.size and counts.size == reflections.size
+  proved require every i, count in counts { @counts[i] <= count <= @dabs.size }
+  claim identical(self, InkLayer { ..old self, counts: @counts })
+
+  // Each copy in turn is painted with all the dabs that it lacks, and no others.
+  claim before paint_dabs(_, reflection, dabs) {
+    i = paint_dabs.calls.size
+    i < reflections.size
+      and identical(reflection, reflections[i])
+      and identical(dabs, (old @dabs)[(old @counts)[i]..counts[i]])
+  }
+
+  // A copy's count goes up just if it was painted.
+  claim @counts == counts[..paint_dabs.calls.size] + (old @counts)[paint_dabs.calls.size..]
+  claim if result { @counts == counts }
 
   var painted = 0
-  for i, reflection in scene.layout.reflections {
+  for i, reflection in reflections {
+    invariant paint_dabs.calls.size == i
+    invariant @counts == counts[..i] + (old @counts)[i..]
+
     if painted > dabs_per_turn { return false }
     paint_dabs(@sheet, reflection, @dabs[@counts[i]..counts[i]])
     painted += counts[i] - @counts[i]
@@ -62,9 +109,14 @@ fn InkLayer.start_over(edit self, layout: Layout, density: F64) {
 }
 
 fn InkLayer.add_dabs(edit self, scene: Scene) {
+  proved require @layout?.shape == scene.layout.shape and scene.drawing.marks.starts_with(@marks)
+  claim identical(self, InkLayer { ..old self, marks: scene.drawing.marks, dabs: @dabs })
+
   marks = scene.drawing.marks
   mirrors = folding.mirror_edges(scene.layout.shape)
   for i in @marks.size..marks.size {
+    invariant @marks == marks[..i] and are_dabs_of(@dabs, @marks, scene.layout.shape)
+
     @marks.push(marks[i])
     @dabs.push(dab.dab_at(marks, i, mirrors))
   }

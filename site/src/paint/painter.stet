@@ -20,6 +20,8 @@ pub fn Painter.new(canvas: HTMLCanvasElement) -> Painter {
 // The canvas keeps its last picture while the ink is repainted, so that it doesn't flicker. But if
 // that takes long, this shows what there is so far, and returns false.
 pub fn Painter.paint(edit self, scene: Scene, density: F64) -> Bool {
+  claim if result { @ink.shows(scene) }
+
   var is_complete = false
   for _ in 0..turns_unseen {
     is_complete = @ink.paint_some(scene, density)
