@@ -56,7 +56,6 @@ pub fn color_at(tab: BrowserTab, spot: Spot) -> TestColor {
 }
 
 // Ink of any hue is far brighter than the glass, the glow or a mirror's line.
-pub fn has_ink(tab: BrowserTab, spot: Spot) -> Bool {
-  color = color_at(tab, spot)
-  color.r + color.g + color.b > 340
-}
+pub fn is_ink(color: TestColor) -> Bool { color.r + color.g + color.b > 340 }
+
+pub fn has_ink(tab: BrowserTab, spot: Spot) -> Bool { is_ink(color_at(tab, spot)) }

@@ -78,6 +78,17 @@ pub fn Model.images(self, width: F64, height: F64) -> List<Image> {
   found
 }
 
+// Every image of some spots that's on a stage. The spots needn't be inside the chamber.
+pub fn Model.multiplied(self, spots: [Spot], width: F64, height: F64) -> List<Spot> {
+  @images(width, height)
+    .flat_map(image => spots.map(spot => @place(image, spot)))
+    .filter(spot => is_on_stage(spot, width, height))
+}
+
+pub fn is_on_stage(spot: Spot, width: F64, height: F64) -> Bool {
+  spot.0.abs() < width / 2.0 - 1.0 and spot.1.abs() < height / 2.0 - 1.0
+}
+
 test "the model agrees with what was worked out by hand" {
   glazing = Glazing { a: Glass { delay: 24, tint: -40 }, b: Glass { delay: 5, tint: -10 } }
   model = Model(:triangle, glazing, 200.0)
