@@ -10,6 +10,11 @@ const longest_side = 2400.0
 pub action save_picture() {
   skip if running
 
+  // Nothing is saved until a scene in which every copy has caught up has been painted to the end.
+  claim before Files.download(_) {
+    last Painter.paint(_, painted, _) returned true and painted.is_finished()
+  }
+
   (layout, drawing) = (studio.cells, studio.pattern.drawing)
   finished = Scene { layout, drawing, frame: scene.final_frame(drawing, layout) }
   canvas = document.create_element("canvas")

@@ -1,5 +1,12 @@
-import test_tabs { BrowserTab, wait }
-import ../helpers { draw, drop, open_page }
+import test_tabs { BrowserTab, open_tab, wait }
+import ../helpers { Spot, draw, drop, is_ink, open_page }
+import ../model { Model }
+import ../pattern { Pattern }
+import ../pattern_code
+import ../picture { Picture }
+import ../rules/cell { Shape }
+import ../rules/drawing { Drawing, Mark, Pen, max_marks }
+import ../scribble { add_scribble, bare_spots, inked_spots, scribble }
 
 with test_tabs
 
@@ -42,4 +49,45 @@ test "a picture saved mid-ripple has every copy, and no guides" {
   draw(tab, [(-30.0, 20.0)])
   has_changed = saved(tab) != mid_ripple
   expect has_changed
+}
+
+// The picture is the stage of 960 by 800, two and a half times as large.
+fn has_ink(picture: Picture, spot: Spot) -> Bool {
+  x = ((480.0 + spot.0) * 2.5).to_int_clamped()
+  y = ((400.0 + spot.1) * 2.5).to_int_clamped()
+  is_ink(picture.color_at(x, y))
+}
+
+// It's saved as soon as the link opens, when the screen has hardly any of it.
+fn expect_whole_picture(pattern: Pattern) {
+  tab = open_tab("/#{pattern_code.encode(pattern)}")
+  tab.type("Frame", "0")
+  picture = Picture(saved(tab))
+  side = 2.0 * F64(pattern.zoom)
+  model = Model(pattern.shape, pattern.glazing, side)
+  inked = model.multiplied(inked_spots(side, 20), 960.0, 800.0)
+  bare = model.multiplied(bare_spots(model, side, 16), 960.0, 800.0)
+  expect inked.size > 500 and bare.size > 500
+  expect inked.count(spot => not has_ink(picture, spot)) == 0
+  expect bare.count(spot => has_ink(picture, spot)) == 0
+}
+
+test "the picture has all of every line in every copy, and nothing else" {
+  set_time_limit(120s)
+  (shape, zoom) = each((Shape.triangle, 40), (Shape.wedge(5), 100))
+  expect_whole_picture(Pattern { shape, zoom, drawing: scribble() })
+}
+
+test "the picture of the largest drawing is complete, though it takes many turns to paint" {
+  set_time_limit(120s)
+  var drawing = Drawing()
+
+  // The pen goes to and fro under the scribble's drop, so that the scribble gets the last marks.
+  for i in 0..max_marks - scribble().marks.size {
+    drawing.add(Mark { x: -100 + i % 2 * 5, y: -60, frame: 1, touch: :move, pen: Pen {} })
+  }
+
+  add_scribble(edit drawing)
+  expect drawing.is_full()
+  expect_whole_picture(Pattern { shape: :square, drawing })
 }
