@@ -10,9 +10,12 @@ const longest_side = 2400.0
 pub action save_picture() {
   skip if running
 
-  // Nothing is saved until a scene in which every copy has caught up has been painted to the end.
+  // Nothing is saved until the pattern, with every copy caught up, has been painted to the end.
   claim before Files.download(_) {
-    last Painter.paint(_, painted, _) returned true and painted.is_finished()
+    last Painter.paint(_, painted, _) returned true
+      and painted.is_finished()
+      and painted.drawing == old studio.pattern.drawing
+      and identical(painted.layout, old studio.cells)
   }
 
   (layout, drawing) = (studio.cells, studio.pattern.drawing)
