@@ -122,15 +122,11 @@ fn InkLayer.add_dabs(edit self, scene: Scene) {
   }
 }
 
-// A wide line is cut off at the mirrors. Its other half belongs to the next cell, which may be
-// late.
 fn paint_dabs(sheet: Sheet, reflection: Reflection, dabs: [Dab]) {
   if dabs.is_empty() { return }
   context = sheet.context
   context.save()
-  sheet.begin_path(reflection.outline)
-  context.clip()
-  sheet.enter(reflection.placement)
+  sheet.enter(reflection)
   var start = 0
   while start < dabs.size {
     first = dabs[start]

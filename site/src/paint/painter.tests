@@ -68,8 +68,13 @@ test "a wide drop on a slow mirror doesn't spill into the late cell" with test_t
   tab.click("Bold")
   tab.click("Show mirrors")
   helpers.draw(tab, [(-70.0, 0.0)])
-  tab.type("Frame", "23")
-  expect has_ink(tab, (-62.0, 0.0)) and not has_ink(tab, (-80.0, 0.0))
+
+  // Nor does its shine, which is brightest in the first frame.
+  for frame in [0, 5, 23] {
+    tab.type("Frame", "{frame}")
+    expect has_ink(tab, (-62.0, 0.0)) and not has_ink(tab, (-80.0, 0.0))
+  }
+
   tab.type("Frame", "24")
   expect has_ink(tab, (-80.0, 0.0))
 }

@@ -1,7 +1,7 @@
 // A canvas that's drawn on in the plane's units.
 import browser
 import math { tau }
-import ../geometry/layout { Viewport }
+import ../geometry/layout { Reflection, Viewport }
 import ../geometry/plane { Placement }
 import ../geometry/vector { Vector }
 
@@ -31,9 +31,12 @@ pub fn Sheet.reset(self, viewport: Viewport, density: F64) {
   @context.line_join = :round
 }
 
-// Until the context is restored, what's drawn in the chamber lands in a reflection.
-pub fn Sheet.enter(self, placement: Placement) {
-  Placement { x_axis, y_axis, origin } = placement
+// Until the context is restored, what's drawn in the chamber lands in a reflection. A wide line is
+// cut off at the mirrors. Its other half belongs to the next cell, which may be late.
+pub fn Sheet.enter(self, reflection: Reflection) {
+  @begin_path(reflection.outline)
+  @context.clip()
+  Placement { x_axis, y_axis, origin } = reflection.placement
   @context.transform(x_axis.x, x_axis.y, y_axis.x, y_axis.y, origin.x, origin.y)
 }
 

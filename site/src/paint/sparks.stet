@@ -24,7 +24,7 @@ fn paint_spark(sheet: Sheet, scene: Scene, reflection: Reflection, dabs: [Dab]) 
 
   context = sheet.context
   context.save()
-  sheet.enter(reflection.placement)
+  sheet.enter(reflection)
   context.stroke_style = color
   context.global_alpha = 0.25 * freshness
   for coat in 0..coats {
