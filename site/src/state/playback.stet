@@ -17,7 +17,10 @@ const loop_rest = 2s
 // The page opens with the ripple under way, so that its first picture isn't empty.
 const opening_frame = 70
 
-var playhead = if wants_stillness() { Int.max_value() } else { opening_frame }
+// A playhead here stays on the last frame, even if a larger stage brings slower cells into view.
+const past_the_end = Int.max_value()
+
+var playhead = if wants_stillness() { past_the_end } else { opening_frame }
 var is_paused = false
 pub var is_looping = false
 
@@ -56,7 +59,7 @@ pub fn preview() {
 
 // Someone who wants less motion sees only the replays that they ask for.
 fn play_unasked(start: Int) {
-  play_from(if wants_stillness() { @last_frame } else { start })
+  play_from(if wants_stillness() { past_the_end } else { start })
 }
 
 fn wants_stillness() -> Bool { Window.matches_media("(prefers-reduced-motion: reduce)") }

@@ -1,5 +1,8 @@
-import test_tabs { BrowserTab, css, open_tab, wait }
+import test_tabs { BrowserTab, css, open_blank_tab, open_tab, wait }
 import ../helpers { Spot, draw, drop, has_ink, in_a, in_b, open_page }
+import ../pattern { Pattern }
+import ../pattern_code
+import ../rules/drawing { Drawing, Frame, Mark, Pen }
 
 with test_tabs
 
@@ -98,4 +101,22 @@ test "a loop starts again after a rest, but not under the pen" {
   expect frame_of(tab) == 60
   wait(500ms)
   expect frame_of(tab) < 30
+}
+
+// The address of a triangle with one mark, which was drawn in this frame.
+fn link_with_mark_at(frame: Frame) -> Text {
+  var drawing = Drawing()
+  drawing.add(Mark { x: 0, y: 0, frame, touch: :down, pen: Pen {} })
+  "/#{pattern_code.encode(Pattern { drawing })}"
+}
+
+test "with less motion, a link opens finished on a wide screen, and stays so at a smaller size" {
+  tab = open_blank_tab()
+  tab.set_reduced_motion(true)
+  tab.resize(1920, 800)
+  tab.visit(link_with_mark_at(0))
+  end = frame_of(tab)
+  expect tab.is_visible("Play") and tab.texts(css(".counter")) == ["{end} / {end}"]
+  tab.type("Size", "50")
+  expect tab.is_visible("Play") and frame_of(tab) > end
 }
