@@ -45,3 +45,9 @@ test "whatever is accepted is written the same way again" (rest: List<Int>, text
 
   _ = decode(text)
 }
+
+test "a link may have the 12,000 marks of a full drawing, and no more" {
+  expect decode(code_of(header + [12_000] + List.filled(4 * 12_000, 0)))?.drawing.marks.size
+    == 12_000
+  expect decode(code_of(header + [12_001] + List.filled(4 * 12_001, 0))) is none
+}

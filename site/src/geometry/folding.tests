@@ -1,4 +1,5 @@
 import ./layout { Layout, Viewport }
+import ../rules/drawing { Coordinate }
 import ../rules/mirror { Glazing }
 
 type Hundredths = Int where -190 <= it <= 190
@@ -42,4 +43,15 @@ test "the copy under the hand ends up where the hand went" (
   layout = Layout(shape, Glazing {}, Viewport { width: 800.0, height: 800.0 })
   end = fold([to_vector(from), to_vector(to)], mirror_edges(shape)).last() else panic("it's empty")
   expect layout.reflections.any(it => (it.placement.place(end) - to_vector(to)).length() < 1e-6)
+}
+
+// A hand can reach this far at the smallest size, and a link can say anything.
+test "the longest lines stay inside the mirrors too" (
+  shape: Shape,
+  spots: List<(Coordinate, Coordinate)>,
+) {
+  path = spots.map(((x, y)) => Vector { x: F64(x), y: F64(y) } / 1000.0)
+  folded = fold(path, mirror_edges(shape))
+  expect length_of(folded).is_near(length_of(path), 1e-6)
+  expect folded.all(point => mirror_edges(shape).all(mirror => mirror.depth(point) > -1e-6))
 }

@@ -119,3 +119,10 @@ test "any screen has the model's copies, with their routes, delays and tints" (
     zoom,
   })
 }
+
+test "the search ends, with the longest delays on the screens that have most cells" {
+  (width, height) = each((4000.0, 1600.0), (1600.0, 4000.0))
+  viewport = Viewport { width, height, zoom: 40 }
+  shape = each(Shape.triangle, Shape.square)
+  expect expect_as_in_the_model(shape, glazed(60, 60, 60, each(0, 60)), viewport) >= 24
+}

@@ -25,3 +25,5 @@ test "a full drawing takes no more marks" {
   var drawing = drawn_at(List.filled(max_marks, 1))
   expect drawing.is_full() and not drawing.add(mark_at(2))
 }
+
+test "a drawing holds 12,000 marks" { expect drawn_at(List.filled(12_001, 1)).marks.size == 12_000 }

@@ -38,3 +38,16 @@ test "the help opens and closes, and keys do nothing behind it" {
   tab.press("escape")
   expect not tab.is_visible(role(:dialog)) and has_ink(tab, drop)
 }
+
+test "keys switch the guides, make up a pattern, and redo" {
+  tab = open_page()
+  tab.press("m")
+  expect not tab.is_checked("Show mirrors") and not tab.is_checked("Show delays")
+  tab.press("d")
+  expect not tab.is_checked("Show mirrors") and tab.is_checked("Show delays")
+  tab.press("n")
+  tab.press("ctrl+z")
+  expect tab.is_disabled("Clear")
+  tab.press("ctrl+shift+z")
+  expect tab.is_enabled("Clear")
+}

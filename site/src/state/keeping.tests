@@ -86,3 +86,18 @@ test "a made-up link whose clock is at its limit can still be drawn on" {
   wait(100ms)
   expect has_ink(tab, drop)
 }
+
+test "of two tabs that are open at once, the last to be changed is remembered" {
+  first = open_page()
+  second = open_tab("/")
+  first.type("Delay of mirror B", "1")
+  second.type("Delay of mirror C", "2")
+  first.type("Tint of mirror C", "15")
+
+  // Playing, and choosing a pen, change no pattern.
+  second.click("Loop")
+  second.click("Bold")
+  reload(second)
+  expect ["Delay of mirror B", "Delay of mirror C", "Tint of mirror C"].map(it => second.value(it))
+    == ["1", "0", "15"]
+}

@@ -120,3 +120,27 @@ test "with less motion, a link opens finished on a wide screen, and stays so at 
   tab.type("Size", "50")
   expect tab.is_visible("Play") and frame_of(tab) > end
 }
+
+test "a change of shape or delay replays the last four seconds of drawing" {
+  tab = open_tab(link_with_mark_at(1000))
+  tab.type("Frame", "1")
+  tab.click("Square")
+  expect frame_of(tab) == 1000 - 4 * 60 and tab.is_visible("Pause")
+  tab.type("Frame", "1")
+  tab.type("Delay of mirror B", "9")
+  tab.press("tab")
+  expect frame_of(tab) == 1000 - 4 * 60 and tab.is_visible("Pause")
+}
+
+test "the last frame waits for the slowest cell on the screen, and Play then starts over" {
+  tab = open_tab(link_with_mark_at(7))
+  tab.type("Delay of mirror B", "5")
+  tab.click("Wedge")
+  tab.type("Petals", "5")
+  tab.press_in("Frame", "end")
+
+  // The far cell is B A B A B, and fresh ink takes 30 frames to settle.
+  expect frame_of(tab) == 7 + (3 * 5 + 2 * 24) + 30
+  tab.click("Play")
+  expect frame_of(tab) == 0 and tab.is_visible("Pause")
+}
