@@ -77,7 +77,6 @@ fn InkLayer.catch_up(edit self, reflections: [Reflection], counts: [Size]) -> Bo
   var painted = 0
   for i, reflection in reflections {
     invariant paint_dabs.calls.size == i
-    invariant @counts == counts[..i] + (old @counts)[i..]
 
     if painted > dabs_per_turn { return false }
     paint_dabs(@sheet, reflection, @dabs[@counts[i]..counts[i]])

@@ -43,7 +43,6 @@ proof fn the_alphabet_decides(one: [Mirror], other: [Mirror]) {
   if one.is_empty() { return }
   last = one.size - 1
   the_alphabet_decides(one[..last], other[..last])
-  prove if one[..last] == other[..last] and one[last] == other[last] { one == other }
 }
 
 proof fn winning_is_transitive(
@@ -102,7 +101,6 @@ proof fn settled_routes_are_best(bounces: [Mirror], search: Search) {
     settled_routes_are_best(earlier, search)
     prove is_settled_across(from, last, routes, glazing, reach)
     a_bounce_keeps_the_winner(earlier, routes[from].bounces, last, glazing)
-    prove earlier + [last] == bounces
   } else {
     // The last bounce came back in through a wall. Folding the route over that wall gives a shorter
     // one to the same cell, which is no slower.
