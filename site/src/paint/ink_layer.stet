@@ -43,12 +43,20 @@ pub spec fn InkLayer.shows(self, scene: Scene) -> Bool {
 
 // Does one turn of painting, from the middle outward. Returns false if there's more to do.
 pub fn InkLayer.paint_some(edit self, scene: Scene, density: F64) -> Bool {
-  claim if result { @shows(scene) }
+  claim if result { @shows(scene) and InkLayer.catch_up returned true }
+  claim @layout == scene.layout or identical(@layout, some(scene.layout))
 
-  // Ink is kept only from the same layout.
-  claim InkLayer.start_over called or old @layout == scene.layout
-  claim before InkLayer.catch_up(_, reflections, _) {
+  // It goes on from the ink that's down only if that belongs in the scene. Otherwise it wipes the
+  // sheet, and counts from nothing.
+  claim before InkLayer.catch_up(layer, reflections, _) {
     identical(reflections, scene.layout.reflections)
+      and if Sheet.reset called {
+        every count in layer.counts { count == 0 }
+      } else {
+        layer.counts == old @counts
+          and old @layout == scene.layout
+          and scene.drawing.marks.starts_with(old @marks)
+      }
   }
 
   counts = scene.layout.reflections.map(reflection => scene.count_shown(reflection))
