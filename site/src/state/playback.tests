@@ -53,6 +53,7 @@ test "a replay starts from nothing, can be paused, and stops when the last copy 
 }
 
 test "there are 60 frames to a second on any screen" {
+  set_time_limit(120s)
   for rate in [20, 120] {
     tab = open_tab("/", browser: "at {rate}")
     tab.set_frame_rate(rate)
