@@ -101,3 +101,15 @@ test "of two tabs that are open at once, the last to be changed is remembered" {
   expect ["Delay of mirror B", "Delay of mirror C", "Tint of mirror C"].map(it => second.value(it))
     == ["1", "0", "15"]
 }
+
+test "what's drawn while a link is open in another tab isn't lost when the link is changed" {
+  link = friends_link()
+  own = open_page()
+  other = open_tab(link)
+  draw(own, [own_drop])
+  own.close()
+  other.type("Size", "105")
+  other.click("Bring it back")
+  reload(other)
+  expect has_ink(other, own_drop) and not has_ink(other, drop)
+}
