@@ -1,4 +1,5 @@
 import test_tabs { BrowserTab, css, open_tab, wait }
+import ../doodle
 import ../helpers { Spot, draw, drop, has_ink, in_a, open_page }
 import ../rules/drawing { Drawing, Mark, Pen, max_frame }
 
@@ -112,4 +113,60 @@ test "what's drawn while a link is open in another tab isn't lost when the link 
   other.click("Bring it back")
   reload(other)
   expect has_ink(other, own_drop) and not has_ink(other, drop)
+}
+
+// Every way to change a pattern.
+type Change = stroke | shape | size | delay | tint | clear | surprise | undo | redo
+
+fn make(tab: BrowserTab, change: Change) {
+  match change {
+    :stroke => draw(tab, [own_drop])
+    :shape => tab.click("Square")
+    :size => tab.type("Size", "150")
+    :delay => tab.type("Delay of mirror B", "3")
+    :tint => tab.type("Tint of mirror C", "30")
+    :clear => tab.click("Clear")
+    :surprise => tab.click("Surprise me")
+    :undo => tab.click("Undo")
+    :redo => tab.click("Redo")
+  }
+}
+
+test "a change that overwrites any pattern but the one it was made to offers that back" {
+  set_time_limit(120s)
+  change = each(Change.all)
+  tab = open_page()
+  draw(tab, [drop])
+  draw(tab, [in_a])
+  tab.click("Undo")
+  expect not tab.is_visible("Bring it back")
+
+  // A tab that was frozen meanwhile doesn't even hear of another's work.
+  theirs = pattern_code.encode(doodle.surprise(1))
+  tab.store(:local, storage_key, theirs, is_heard: false)
+  make(tab, change)
+  changed = tab.stored(:local, storage_key)
+  expect changed != theirs
+  tab.click("Bring it back")
+  expect tab.stored(:local, storage_key) == theirs and not tab.is_visible("Bring it back")
+  tab.click("Undo")
+  expect tab.stored(:local, storage_key) == changed
+}
+
+test "the offer of the person's own pattern outlasts an hour, later changes and later offers" {
+  set_time_limit(120s)
+  tab = open_page()
+  draw(tab, [own_drop])
+  own = tab.stored(:local, storage_key)
+  tab.visit("/#{pattern_code.encode(doodle.surprise(1))}")
+  tab.click("Clear")
+  tab.click("Undo")
+  tab.store(:local, storage_key, pattern_code.encode(doodle.surprise(2)))
+  tab.click("Clear")
+  wait(1h)
+  expect tab.count("Bring it back") == 2
+
+  // The newest is at the top.
+  tab.click(css(".toast:last-of-type button", text: "Bring it back"))
+  expect tab.stored(:local, storage_key) == own
 }
