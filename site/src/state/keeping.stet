@@ -19,11 +19,10 @@ live link_code = code_in(router.url)
 
 fn code_in(address: Str) -> Text { address.cut('#').1 else "" }
 
-task restore {
-  if pattern_code.decode(Storage.get(:local, storage_key) else "") is some(stored) {
-    studio.begin_with(stored)
-  }
+fn read_stored() -> Pattern? { pattern_code.decode(try Storage.get(:local, storage_key)) }
 
+task restore {
+  if read_stored() is some(stored) { studio.begin_with(stored) }
   @unchanged = studio.pattern
 }
 
@@ -47,7 +46,8 @@ task store_changes {
   restart on studio.pattern
 
   if @unchanged == studio.pattern { return }
-  @unchanged = studio.pattern
+  before = replace(edit @unchanged, studio.pattern)
+  overwritten = read_stored()
 
   // The address would bring the link's pattern back at the next reload.
   if not @link_code.is_empty() { router.replace("#") }
@@ -58,6 +58,23 @@ task store_changes {
       "This browser won't remember the pattern. Copy its link to keep it.",
       kind: :warning,
     )
+  }
+
+  if is_stored and overwritten is some(other) and other != before and other != studio.pattern {
+    offer_back(other)
+  }
+}
+
+// A change to a link's pattern, or in a tab that's out of date, overwrites some other pattern,
+// which Undo may never have had. This may be its last copy, so the offer stays until it's answered.
+action offer_back(overwritten: Pattern) {
+  overlap if running
+
+  if overwritten.drawing.is_empty() { return }
+  notice = "This has replaced the pattern that your browser remembered."
+  if await toasts.show_with_button(notice, "Bring it back", duration: 0s) {
+    studio.replace_with(overwritten)
+    playback.preview()
   }
 }
 
