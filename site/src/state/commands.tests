@@ -51,3 +51,15 @@ test "keys switch the guides, make up a pattern, and redo" {
   tab.press("ctrl+shift+z")
   expect tab.is_enabled("Clear")
 }
+
+test "holding down the key for a surprise leaves the person's drawing one Undo away" {
+  tab = open_page()
+  draw(tab, [drop])
+  tab.key_down("n")
+  for _ in 0..3 { tab.key_repeat("n") }
+  tab.key_up("n")
+  tab.click("Undo")
+  expect has_ink(tab, drop) and tab.value("Delay of mirror A") == "24"
+  tab.click("Undo")
+  expect tab.is_disabled("Clear")
+}
