@@ -1,4 +1,4 @@
-import test_tabs { css, role, wait }
+import test_tabs { BrowserTab, css, role, wait }
 import ../helpers { draw, drop, has_ink, in_a, open_page }
 
 with test_tabs
@@ -62,4 +62,26 @@ test "holding down the key for a surprise leaves the person's drawing one Undo a
   expect has_ink(tab, drop) and tab.value("Delay of mirror A") == "24"
   tab.click("Undo")
   expect tab.is_disabled("Clear")
+}
+
+fn state_of(tab: BrowserTab) -> (Text, Text?, Int) {
+  (tab.screen(), tab.stored(:local, "kaleidoscope"), tab.count(css("[role=switch]:checked")))
+}
+
+test "a key that's held down acts again just if it steps through frames or through changes" {
+  set_time_limit(120s)
+  tab = open_page()
+  for x in [-30.0, -10.0, 10.0, 30.0] { draw(tab, [(x, 20.0)]) }
+  var repeating = List<Text>()
+  for command in all {
+    keys = command.keys.replace("mod", "ctrl").split('+').list()
+    if tab.is_enabled("Frame") { tab.type("Frame", "10") }
+    for key in keys { tab.key_down(key) }
+    once = state_of(tab)
+    tab.key_repeat(keys[keys.size - 1])
+    if state_of(tab) != once { repeating.push(command.label) }
+    for key in keys { tab.key_up(key) }
+  }
+
+  expect repeating == ["One frame back", "One frame on", "Undo", "Redo"]
 }
