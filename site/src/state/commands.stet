@@ -42,8 +42,12 @@ pub var shows_help = false
 var listener = shortcuts.Listener()
 
 pub fn hear(key: KeyEvent) {
-  if @listener.press(key, all) is some(wanted) { run(wanted) }
+  wanted = @listener.press(key, all) else return
+  if not key.repeat or wanted.repeats() { run(wanted) }
 }
+
+// Other keys act once however long they're held, or a run of surprises would soon use up Undo.
+fn Action.repeats(self) -> Bool { self is :frame_back | :frame_on | :undo | :redo }
 
 pub fn run(wanted: Action) {
   match wanted {
