@@ -145,3 +145,20 @@ test "the last frame waits for the slowest cell on the screen, and Play then sta
   tab.click("Play")
   expect frame_of(tab) == 0 and tab.is_visible("Pause")
 }
+
+// The slider is still held afterward.
+fn drag_to_end(tab: BrowserTab, slider: Str) {
+  box = tab.bounding_box(slider)
+  tab.point_at(slider, box.width - 2.0, box.height / 2.0)
+  tab.pointer_down()
+}
+
+test "with less motion, a pattern that has settled stays still while a delay is dragged" {
+  tab = open_page()
+  tab.set_reduced_motion(true)
+  draw(tab, [drop])
+  wait(3s)
+  expect tab.is_visible("Play")
+  drag_to_end(tab, "Delay of mirror B")
+  expect tab.value("Delay of mirror B") == "60" and tab.is_visible("Play")
+}
