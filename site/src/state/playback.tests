@@ -162,3 +162,48 @@ test "with less motion, a pattern that has settled stays still while a delay is 
   drag_to_end(tab, "Delay of mirror B")
   expect tab.value("Delay of mirror B") == "60" and tab.is_visible("Play")
 }
+
+// Every way to get to the last frame.
+type Ending = played | sought | undone | cut_short
+
+fn finish(tab: BrowserTab, ending: Ending) {
+  match ending {
+    :played => wait(3s)
+    :sought => tab.press_in("Frame", "end")
+    :undone => {
+      tab.click("Clear")
+      tab.click("Undo")
+    }
+    :cut_short => {
+      // At this size the last frame is 78, and at the largest it has already gone by.
+      wait(1100ms)
+      expect tab.is_visible("Pause")
+      tab.type("Size", "200")
+    }
+  }
+}
+
+fn expect_finished(tab: BrowserTab) {
+  wait(50ms)
+  end = frame_of(tab)
+  expect tab.is_visible("Play") and tab.texts(css(".counter")) == ["{end} / {end}"]
+}
+
+test "however a ripple has ended, it stays finished when slower cells come into view" {
+  set_time_limit(120s)
+  ending = each(Ending.all)
+  tab = open_page()
+  tab.set_reduced_motion(true)
+  draw(tab, [drop])
+  finish(tab, ending)
+  expect_finished(tab)
+  tab.resize(2200, 800)
+  expect_finished(tab)
+  tab.type("Size", "70")
+  expect_finished(tab)
+  drag_to_end(tab, "Delay of mirror B")
+  expect_finished(tab)
+  tab.pointer_up()
+  tab.click("Square")
+  expect_finished(tab)
+}
