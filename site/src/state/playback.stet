@@ -89,6 +89,13 @@ pub fn seek(target: Int) {
 
 pub fn toggle_loop() { @is_looping = not @is_looping }
 
+// However the last frame was reached, only a replay or a new mark leaves it.
+task stay_finished {
+  run while not @is_paused and @last_frame <= @playhead < past_the_end
+
+  @playhead = past_the_end
+}
+
 task start_again {
   run while @is_playing and @is_resting and not hand.is_drawing
 
