@@ -207,3 +207,11 @@ test "however a ripple has ended, it stays finished when slower cells come into 
   tab.click("Square")
   expect_finished(tab)
 }
+
+test "changing a wedge's petals replays the ripple" {
+  tab = open_tab(link_with_mark_at(1000))
+  tab.click("Wedge")
+  tab.press_in("Frame", "end")
+  tab.type("Petals", "5")
+  expect frame_of(tab) == 1000 - 4 * 60 and tab.is_visible("Pause")
+}
