@@ -215,3 +215,20 @@ test "changing a wedge's petals replays the ripple" {
   tab.type("Petals", "5")
   expect frame_of(tab) == 1000 - 4 * 60 and tab.is_visible("Pause")
 }
+
+test "of all the sliders that a shape has, just those for its petals and its delays replay" {
+  set_time_limit(120s)
+  tab = open_tab(link_with_mark_at(1000))
+  tab.click(each("Wedge", "Triangle", "Square"))
+  var names = tab.texts(css(".letter"))
+    .flat_map(letter => ["Delay of mirror {letter}", "Tint of mirror {letter}"])
+  names.push("Size")
+  if tab.is_visible("Petals") { names.push("Petals") }
+  expect names.size == tab.count(css("aside input[type=range]"))
+  for name in names {
+    tab.type("Frame", "1")
+    tab.press_in(name, "right")
+    should_replay = name == "Petals" or name.starts_with("Delay")
+    expect (name, frame_of(tab)) == (name, if should_replay { 1000 - 4 * 60 } else { 1 })
+  }
+}
