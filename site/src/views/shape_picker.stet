@@ -55,6 +55,7 @@ pub view ShapePicker() {
         number={petals}
         reading="{petals}"
         on.slide={if Petals.of(value) is some(count) { studio.set_petals(count) }}
+        on.settle={playback.preview()}
       />
     }
   </section>
