@@ -170,3 +170,16 @@ test "the offer of the person's own pattern outlasts an hour, later changes and 
   tab.click(css(".toast:last-of-type button", text: "Bring it back"))
   expect tab.stored(:local, storage_key) == own
 }
+
+// A pattern that took far longer to draw than the four seconds that a reload replays.
+fn long_pattern() -> Pattern {
+  var drawing = Drawing()
+  drawing.add(Mark { x: 0, y: 0, frame: 1000, touch: :down, pen: Pen {} })
+  Pattern { drawing }
+}
+
+test "the person's own link replays all of their pattern" {
+  code = pattern_code.encode(long_pattern())
+  open_tab("/").store(:local, storage_key, code)
+  expect open_tab("/#{code}").value("Frame") == "0"
+}
