@@ -1,4 +1,4 @@
-import test_tabs { BrowserTab, css, open_tab, wait }
+import test_tabs { BrowserTab, css, open_blank_tab, open_tab, wait }
 import ../doodle
 import ../helpers { Spot, draw, drop, has_ink, in_a, open_page }
 import ../rules/drawing { Drawing, Mark, Pen, max_frame }
@@ -182,4 +182,25 @@ test "the person's own link replays all of their pattern" {
   code = pattern_code.encode(long_pattern())
   open_tab("/").store(:local, storage_key, code)
   expect open_tab("/#{code}").value("Frame") == "0"
+}
+
+test "a link plays from its first frame and stores nothing, whatever the browser had before" {
+  set_time_limit(120s)
+  link = "/#{pattern_code.encode(long_pattern())}"
+  remembered: Pattern? = each(none, some(long_pattern()), some(doodle.surprise(1)))
+  stored = remembered.map(pattern => pattern_code.encode(pattern))
+  tab = open_blank_tab()
+  tab.store(:local, storage_key, stored)
+  is_page_open = each(true, false)
+  if is_page_open {
+    tab.visit("/")
+    tab.type("Frame", "5")
+  }
+
+  tab.visit(link)
+  expect tab.value("Frame") == "0" and tab.is_visible("Pause")
+  expect tab.stored(:local, storage_key) == stored
+
+  // There's something to undo just if the link has taken another pattern's place.
+  expect tab.is_enabled("Undo") == (remembered != long_pattern())
 }
