@@ -15,6 +15,9 @@ const storage_key = "kaleidoscope"
 var unchanged: Pattern? = none
 var has_warned = false
 
+// A code that the page itself has just put in the address, which isn't a link being opened.
+var code_to_copy: Text? = none
+
 live link_code = code_in(router.url)
 
 fn code_in(address: Str) -> Text { address.cut('#').1 else "" }
@@ -29,15 +32,18 @@ task restore {
 task open_link {
   restart on @link_code
 
-  if @link_code.is_empty() { return }
+  is_for_copying = replace(edit @code_to_copy, none) == @link_code
+  if @link_code.is_empty() or is_for_copying { return }
   shared = pattern_code.decode(@link_code) else {
     toasts.show("That link is damaged or cut short, so its pattern can't be shown.", kind: :error)
     return
   }
 
-  if shared == studio.pattern { return }
-  @unchanged = shared
-  studio.replace_with(shared)
+  if shared != studio.pattern {
+    @unchanged = shared
+    studio.replace_with(shared)
+  }
+
   playback.introduce()
 }
 
@@ -85,6 +91,7 @@ pub action copy_link() {
   if await Clipboard.write("{window.location.href.cut('#').0}#{code}") {
     toasts.show("Link copied. It replays this pattern for whoever opens it.", kind: :success)
   } else {
+    @code_to_copy = code
     router.replace("#{code}")
     toasts.show("This browser wouldn't copy the link, so it's in the address bar.")
   }
