@@ -185,6 +185,20 @@ test "leaving the window ends a stroke" {
   expect has_ink(tab, (-40.0, 30.0)) and not has_ink(tab, (0.0, 30.0))
 }
 
+test "resizing the window in the middle of a stroke draws no line" {
+  tab = open_page()
+  point_at(tab, (-40.0, 30.0))
+  tab.pointer_down()
+  tab.resize(1120, 800)
+  wait(100ms)
+
+  // The pointer has hardly moved, but the stage's middle has gone 80 pixels to the left.
+  point_at(tab, (41.0, 30.0))
+  tab.pointer_up()
+  wait(100ms)
+  expect has_ink(tab, (-40.0, 30.0)) and not has_ink(tab, (0.0, 30.0))
+}
+
 test "the right button doesn't draw" {
   tab = open_page()
   point_at(tab, drop)
