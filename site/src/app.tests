@@ -2,6 +2,7 @@ import test_tabs { TestColor, css, open_tab, role, wait }
 import ./helpers {
   color_at, draw, drop, finger_down, finger_move, has_ink, in_a, in_b, in_c, open_page, point_at,
 }
+import ./pattern_code
 
 with test_tabs
 
@@ -197,6 +198,29 @@ test "resizing the window in the middle of a stroke draws no line" {
   tab.pointer_up()
   wait(100ms)
   expect has_ink(tab, (-40.0, 30.0)) and not has_ink(tab, (0.0, 30.0))
+}
+
+// Every way that the pattern can move under a pen that's down.
+type Shift = narrower | shorter | turned | controls_hidden | larger_cells
+
+test "however the pattern moves under the pen, the stroke ends where it had got to" {
+  set_time_limit(120s)
+  shift = each(Shift.all)
+  tab = open_page()
+  finger_down(tab, (-40.0, 30.0), 1)
+  match shift {
+    :narrower => tab.resize(1000, 800)
+    :shorter => tab.resize(1280, 600)
+    :turned => tab.resize(800, 1280)
+    :controls_hidden => tab.press("f")
+    :larger_cells => tab.press_in("Size", "end")
+  }
+
+  finger_move(tab, (40.0, 30.0), 1)
+  tab.finger_up()
+  stored = pattern_code.decode(tab.stored(:local, "kaleidoscope") else "") else panic("it's stored")
+  expect stored.drawing.marks.map(mark => (mark.x, mark.y, mark.touch))
+    == [(-200, 150, :down), (-200, 150, :up)]
 }
 
 test "the right button doesn't draw" {
