@@ -1,6 +1,5 @@
 // The keyboard's shortcuts.
 import widgets/shortcuts { Command }
-import ./hand
 import ./overlay
 import ./playback
 import ./saving
@@ -62,15 +61,9 @@ pub fn run(wanted: Action) {
     :save => if not studio.pattern.drawing.is_empty() { saving.save_picture() }
     :mirrors => overlay.toggle_mirrors()
     :delays => overlay.toggle_delays()
-    :controls => toggle_controls()
+    :controls => @shows_controls = not @shows_controls
     :help => @shows_help = true
   }
-}
-
-// The stage moves under the pointer, which would drag a stroke across it.
-fn toggle_controls() {
-  hand.lift()
-  @shows_controls = not @shows_controls
 }
 
 pub fn close_help() { @shows_help = false }

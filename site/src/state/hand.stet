@@ -6,7 +6,7 @@ import ../geometry/vector { Vector }
 const least_step = 3.0
 
 // The pointer that's drawing, and where it made its last mark. Any other pointer is ignored.
-data Stroke { pointer: Int, tip: Vector }
+data Stroke { pointer: Int, tip: Vector, stage_size: (F64, F64) }
 
 var stroke: Stroke? = none
 
@@ -18,15 +18,18 @@ pub fn press(event: PointerEvent) {
   if event.button != 0 or @is_drawing or studio.pattern.drawing.is_full() { return }
   studio.begin_stroke()
   tip = studio.viewport.to_plane(event.x, event.y)
-  @stroke = Stroke { pointer: event.id, tip }
+  @stroke = Stroke { pointer: event.id, tip, stage_size: (event.width, event.height) }
   studio.add_mark(tip, :down)
 }
 
 pub fn move(event: PointerEvent) {
-  Stroke { pointer, tip } = @stroke else return
+  Stroke { pointer, tip, stage_size } = @stroke else return
+
+  // The pattern has moved under the pen, which would drag a line across it.
+  if (event.width, event.height) != stage_size { return lift() }
   point = studio.viewport.to_plane(event.x, event.y)
   if event.id != pointer or (point - tip).length() * studio.viewport.scale() < least_step { return }
-  @stroke = Stroke { pointer, tip: point }
+  @stroke = Stroke { pointer, tip: point, stage_size }
   studio.add_mark(point, :move)
 }
 
