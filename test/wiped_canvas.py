@@ -68,6 +68,19 @@ async function check() {
   const finished = inkedPixels()
   wipe()
   await expectInk("wiped when finished", finished)
+
+  await seek(100)
+  const midRipple = inkedPixels()
+  wipe()
+  await expectInk("wiped when paused", midRipple)
+  await seek(1000)
+  await expectInk("painted on after a wipe", finished)
+
+  await seek(100)
+  seek(1000)
+  wipe()
+  wipe()
+  await expectInk("wiped twice as the frame changes", finished)
   return faults
 }
 """
