@@ -10,6 +10,9 @@ import ../state/studio
 // A denser screen would cost more to paint than anyone could see.
 const greatest_density = 2.0
 
+// A browser wipes every canvas when its GPU is reset, so the stage then starts over with new ones.
+var wipes = 0
+
 fn measure(canvas: HTMLCanvasElement) {
   box = canvas.get_bounding_client_rect()
   studio.resize(box.width, box.height)
@@ -18,6 +21,7 @@ fn measure(canvas: HTMLCanvasElement) {
 fn keep_painted(canvas: HTMLCanvasElement) {
   measure(canvas)
   ResizeObserver(_ => measure(canvas)).observe(canvas)
+  canvas.on_contextrestored(_ => @wipes += 1)
   var painter = Painter(canvas)
   loop {
     (shown, marked) = (playback.current_scene, overlay.shown)
@@ -31,6 +35,7 @@ fn keep_painted(canvas: HTMLCanvasElement) {
 
 pub view Stage() {
   <canvas
+    key={@wipes}
     role="img"
     aria-label="A kaleidoscope of {studio.cells.reflections.size} cells"
     on.mount={await keep_painted(element)}
