@@ -22,10 +22,6 @@ pub fn Viewport.to_plane(self, x: F64, y: F64) -> Vector {
   Vector { x: x - @width / 2.0, y: y - @height / 2.0 } / @scale()
 }
 
-pub fn Viewport.to_screen(self, point: Vector) -> Vector {
-  point * @scale() + Vector { x: @width / 2.0, y: @height / 2.0 }
-}
-
 fn Viewport.outline(self) -> List<Vector> {
   [@to_plane(0.0, 0.0), @to_plane(@width, 0.0), @to_plane(@width, @height), @to_plane(0.0, @height)]
 }

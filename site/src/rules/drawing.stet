@@ -1,6 +1,6 @@
 // What the person has drawn and when, and how much of it a late copy shows.
 
-// This keeps a repaint to seconds, and a link to about 50 KB.
+// This keeps most repaints to seconds, and a link to about 100 KB.
 pub const max_marks = 12_000
 
 // The hue is an angle on the OKLCH color wheel, where equal turns look about equal.
