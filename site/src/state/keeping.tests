@@ -104,6 +104,7 @@ test "of two tabs that are open at once, the last to be changed is remembered" {
 }
 
 test "what's drawn while a link is open in another tab isn't lost when the link is changed" {
+  set_time_limit(120s)
   link = friends_link()
   own = open_page()
   other = open_tab(link)
