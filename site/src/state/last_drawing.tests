@@ -1,7 +1,10 @@
-import test_tabs { BrowserTab, open_tab, wait }
+import random
+import test_tabs { BrowserTab, css, open_blank_tab, open_tab, wait }
+import ../doodle
 import ../helpers { Spot, draw, drop, has_ink, open_page }
 import ../pattern { Pattern }
 import ../pattern_code
+import ../rules/drawing { Mark, Pen }
 
 with test_tabs
 
@@ -65,4 +68,274 @@ test "a surprise that nobody drew on isn't kept" {
   tab.click("Clear")
   reload(tab)
   expect not is_offered(tab)
+}
+
+// A pattern, whether the person drew on it, and whether it came by replacing another.
+data Seen { pattern: Pattern, is_drawn_on: Bool = false, is_replacement: Bool = false }
+
+// What a tab should do, in the README's words. It learns each new pattern from the page.
+type Expected {
+  showing: Seen,
+  remembered: Seen,
+  // A link that's showing, and hasn't been changed.
+  link: Pattern? = none,
+  kept: Pattern? = none,
+  undone: List<Seen> = [],
+  done: List<Seen> = [],
+}
+
+fn Expected.keep(edit self, replaced: Seen) {
+  if replaced.is_drawn_on { @kept = replaced.pattern }
+}
+
+fn Expected.show(edit self, next: Seen) {
+  is_same = (next.pattern, next.is_drawn_on) == (@remembered.pattern, @remembered.is_drawn_on)
+  if @link is not none and not is_same { @keep(copy @remembered) }
+  @link = none
+  @showing = next
+  @remembered = next
+}
+
+fn Expected.step(edit self, next: Seen) {
+  if next.is_replacement { @keep(copy @showing) }
+  @done.push(@showing)
+  @undone.clear()
+  @show(next)
+}
+
+fn Expected.open(edit self, link: Pattern) {
+  if link == @showing.pattern { return }
+  @done.push(@showing)
+  @undone.clear()
+  @showing = Seen { pattern: link, is_replacement: true }
+  @link = link
+}
+
+type Step = stroke | tint | clear | surprise | link | reload | undo | redo | last_drawing
+
+// `count` differs from step to step, so that each makes a pattern of its own.
+fn take_step(tab: BrowserTab, step: Step, count: Int, edit expected: Expected) {
+  match step {
+    :stroke => {
+      draw(tab, [(F64(count), -20.0)])
+      expected.step(Seen { pattern: remembered(tab), is_drawn_on: true })
+    }
+    :tint => {
+      if expected.showing.pattern.glazing.a.tint == -90 { return }
+      tab.press_in("Tint of mirror A", "home")
+      expected.step(Seen { pattern: remembered(tab), is_drawn_on: expected.showing.is_drawn_on })
+    }
+    :clear => if tab.is_enabled("Clear") {
+      tab.click("Clear")
+      expected.step(Seen { pattern: remembered(tab), is_replacement: true })
+    }
+    :surprise => {
+      tab.click("Surprise me")
+      expected.step(Seen { pattern: remembered(tab), is_replacement: true })
+    }
+    :link => {
+      tab.visit(link_to(doodle.surprise(count)))
+      expected.open(doodle.surprise(count))
+    }
+    :reload => {
+      tab.reload()
+      before = copy expected
+      expected = Expected {
+        showing: before.remembered,
+        remembered: before.remembered,
+        kept: before.kept,
+      }
+
+      if before.link is some(link) { expected.open(link) }
+    }
+    :undo => if expected.done.pop() is some(earlier) {
+      tab.click("Undo")
+      later = copy expected.showing
+      if later.is_replacement and earlier.is_drawn_on { expected.keep(later) }
+      expected.undone.push(later)
+      expected.show(earlier)
+    }
+    :redo => if expected.undone.pop() is some(later) {
+      tab.click("Redo")
+      if later.is_replacement { expected.keep(copy expected.showing) }
+      expected.done.push(expected.showing)
+      expected.show(later)
+    }
+    :last_drawing => if is_offered(tab) {
+      tab.click("Last drawing")
+      pattern = copy expected.kept else panic("it's offered")
+      expected.step(Seen { pattern, is_drawn_on: true, is_replacement: true })
+    }
+  }
+}
+
+fn link_to(pattern: Pattern) -> Text { "/#{pattern_code.encode(pattern)}" }
+
+// Nothing plays in this tab, so it's quick to test.
+fn open_still(address: Str = "/") -> BrowserTab {
+  tab = open_blank_tab()
+  tab.set_reduced_motion(true)
+  tab.resize(720, 400)
+  tab.visit(address)
+  tab
+}
+
+test "whatever is done, the last pattern that was drawn on and replaced is the one that's kept" {
+  set_time_limit(120s)
+  var rng = random.new(each(0..4))
+  tab = open_still()
+  tab.click("Square")
+  reload(tab)
+  first = Seen { pattern: remembered(tab) }
+  var expected = Expected { showing: first, remembered: first }
+  likelier: List<Step> = [:stroke, :stroke, :undo, :undo, :redo, :last_drawing]
+  drawn = List.filled_by(40, _ => rng.sample(likelier + Step.all, 1)[0])
+  for count, step in drawn + [:reload, :last_drawing] {
+    take_step(tab, step, count, edit expected)
+    if tab.is_visible("Bring it back") { tab.click("Dismiss") }
+    expect remembered(tab) == expected.remembered.pattern
+    expect is_offered(tab) == (expected.kept is some(kept) and kept != expected.showing.pattern)
+  }
+}
+
+// Every way to put another pattern in a drawing's place.
+type Replacing = clear | surprise | changed_link
+
+fn replace_by(tab: BrowserTab, way: Replacing) {
+  match way {
+    :clear => tab.press("c")
+    :surprise => tab.press("n")
+    :changed_link => {
+      tab.visit(link_to(doodle.surprise(1)))
+      tab.type("Size", "150")
+    }
+  }
+}
+
+fn brought_back(tab: BrowserTab) -> Pattern {
+  reload(tab)
+  tab.click("Last drawing")
+  remembered(tab)
+}
+
+test "a pattern that an older page remembered counts as drawn on, unless it's empty" {
+  set_time_limit(120s)
+  way = each(Replacing.all)
+  tab = open_still()
+  tab.click("Surprise me")
+  tab.store(:local, "kaleidoscope", pattern_code.encode(doodle.surprise(2)))
+  reload(tab)
+  replace_by(tab, way)
+  tab.store(:local, "kaleidoscope", pattern_code.encode(Pattern {}))
+  reload(tab)
+  replace_by(tab, way)
+  expect brought_back(tab) == doodle.surprise(2)
+}
+
+test "a tab that's out of date doesn't lose a newer drawing, whether that's remembered or kept" {
+  set_time_limit(120s)
+  first = open_still()
+  draw(first, line)
+  second = open_still()
+  draw(second, [drop])
+  newer = remembered(second)
+  is_replaced_there = each(false, true)
+  if is_replaced_there { second.click("Clear") }
+  replace_by(first, each(Replacing.all))
+  expect brought_back(first) == newer
+}
+
+test "a tab offers what another has kept, and doesn't put back what it kept itself" {
+  set_time_limit(120s)
+  first = open_still()
+  second = open_still()
+  draw(first, line)
+  expect not is_offered(second)
+  first.click("Clear")
+  expect is_offered(second)
+  draw(second, [drop])
+  newer = remembered(second)
+  second.click("Clear")
+  first.click("Surprise me")
+  expect brought_back(first) == newer
+}
+
+test "a drawing that's replaced in the middle of its first stroke is kept" {
+  set_time_limit(120s)
+  tab = open_still()
+  tab.click("Clear")
+  helpers.finger_down(tab, drop, 1)
+  replace_by(tab, each(Replacing.clear, Replacing.surprise))
+  tab.finger_up()
+  expect brought_back(tab).drawing.marks.map(mark => mark.touch) == [:down, :up]
+}
+
+test "storage that refuses everything doesn't lose the drawing that it has kept" {
+  set_time_limit(120s)
+  tab = open_still()
+  draw(tab, line)
+  drawn = remembered(tab)
+  tab.click("Clear")
+  tab.set_storage_full(true)
+  tab.click("Surprise me")
+  reload(tab)
+  tab.set_storage_full(false)
+  expect brought_back(tab) == drawn
+}
+
+test "a drawing that's replaced while storage is full is kept once there's room" {
+  set_time_limit(120s)
+  tab = open_still()
+  draw(tab, line)
+  drawn = remembered(tab)
+  tab.set_storage_full(true)
+  tab.click("Surprise me")
+  expect tab.count(css(".toast"), showing: "won't remember") == 1 and is_offered(tab)
+  tab.set_storage_full(false)
+  tab.click("Surprise me")
+  expect brought_back(tab) == drawn
+}
+
+// Chromium has room for this many characters of keys and values.
+const quota = 5 * 1024 * 1024
+
+fn use_up_the_room(tab: BrowserTab) {
+  used = tab.stored_keys(:local).sum(key => key.size + (tab.stored(:local, key) else "").size)
+  tab.store(:local, "x", "x".repeat(quota - used - 1))
+}
+
+test "a pattern that needs the kept drawing's room takes it, and the page says so" {
+  set_time_limit(120s)
+  tab = open_still()
+  draw(tab, line)
+  tab.click("Clear")
+  use_up_the_room(tab)
+
+  // A surprise wouldn't fit even by itself, so nothing is given up for it.
+  tab.click("Surprise me")
+  expect tab.has_text(css(".toast"), "won't remember")
+  reload(tab)
+  expect is_offered(tab)
+
+  draw(tab, [drop])
+  expect tab.has_text(css(".toast"), "no room to keep your last drawing") and is_offered(tab)
+  reload(tab)
+  expect remembered(tab).drawing.marks.size == 2 and not is_offered(tab)
+}
+
+test "with room for only one, a surprise is remembered before the drawing that it replaces" {
+  set_time_limit(120s)
+  var drawn = Pattern {}
+  for _ in 0..400 {
+    drawn.drawing.add(Mark { x: 0, y: 0, frame: 0, touch: :move, pen: Pen {} })
+  }
+
+  tab = open_still()
+  tab.store(:local, "kaleidoscope", pattern_code.encode(drawn))
+  reload(tab)
+  use_up_the_room(tab)
+  tab.click("Surprise me")
+  expect remembered(tab) != drawn and tab.has_text(css(".toast"), "no room to keep")
+  tab.click("Last drawing")
+  expect remembered(tab) == drawn
 }
