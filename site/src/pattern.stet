@@ -10,3 +10,6 @@ pub data Pattern {
   glazing: Glazing = Glazing { a: Glass { delay: 24, tint: -40 }, b: Glass { tint: -10 } },
   drawing: Drawing = Drawing(),
 }
+
+// A sample, a surprise or a link isn't the person's own until they've drawn on it.
+pub data Work { pattern: Pattern, is_drawn_on: Bool = false }

@@ -1,19 +1,28 @@
 // Keeps the pattern over a reload, and passes it to others in a link.
 import browser
+import crc
 import router
 import widgets/toasts
 import ./hand
+import ./last_drawing
 import ./playback
 import ./studio
-import ../pattern { Pattern }
+import ../pattern { Pattern, Work }
 import ../pattern_code
 
 const storage_key = "kaleidoscope"
+
+// This has the stored code's checksum if the person hasn't drawn on that pattern. So one that an
+// older page stored counts as drawn on.
+const undrawn_key = "kaleidoscope.undrawn"
 
 // What was last loaded or stored. Only a change from this is stored, so looking at a friend's link
 // doesn't replace the person's own pattern.
 var unchanged: Pattern? = none
 var has_warned = false
+
+// What storage had of the pattern that's showing, when this tab last looked. A link has nothing.
+var own_stored: Work? = none
 
 // A code that the page itself has just put in the address, which isn't a link being opened.
 var code_to_copy: Text? = none
@@ -22,10 +31,40 @@ live link_code = code_in(router.url)
 
 fn code_in(address: Str) -> Text { address.cut('#').1 else "" }
 
-fn read_stored() -> Pattern? { pattern_code.decode(try Storage.get(:local, storage_key)) }
+fn checksum(code: Str) -> Text { "{crc.crc32(0, code)}" }
+
+fn read_stored() -> Work? {
+  code = try Storage.get(:local, storage_key)
+  pattern = try pattern_code.decode(code)
+  is_undrawn = pattern.drawing.is_empty() or Storage.get(:local, undrawn_key) == checksum(code)
+  Work { pattern, is_drawn_on: not is_undrawn }
+}
+
+// If there's no room, this puts back what was there.
+fn write_stored(work: Work) -> Bool {
+  (old_code, old_undrawn) = (Storage.get(:local, storage_key), Storage.get(:local, undrawn_key))
+  code = pattern_code.encode(work.pattern)
+  is_undrawn = not work.is_drawn_on and not work.pattern.drawing.is_empty()
+  if write_keys(code, if is_undrawn { checksum(code) } else { none }) { return true }
+  _ = write_keys(old_code, old_undrawn)
+  false
+}
+
+fn write_keys(code: Str?, undrawn: Str?) -> Bool {
+  _ = free_room_of(undrawn_key)
+  Storage.set(:local, storage_key, code) and Storage.set(:local, undrawn_key, undrawn)
+}
+
+// Removes a key, unless the browser is refusing every write, and so would never take it back.
+pub fn free_room_of(key: Str) -> Bool {
+  Storage.get(:local, key) is not none
+    and Storage.set(:local, key, "")
+    and Storage.set(:local, key, none)
+}
 
 task restore {
-  if read_stored() is some(stored) { studio.begin_with(stored) }
+  @own_stored = read_stored()
+  if @own_stored is some(stored) { studio.begin_with(stored) }
   @unchanged = studio.pattern
 }
 
@@ -41,7 +80,8 @@ task open_link {
 
   if shared != studio.pattern {
     @unchanged = shared
-    studio.replace_with(shared)
+    @own_stored = none
+    studio.look_at(Work { pattern: shared })
   }
 
   playback.introduce()
@@ -51,32 +91,41 @@ task store_changes {
   run while not hand.is_drawing
   restart on studio.pattern
 
-  if @unchanged == studio.pattern { return }
-  before = replace(edit @unchanged, studio.pattern)
+  if @unchanged != studio.pattern { store(studio.work()) }
+  last_drawing.store()
+}
+
+fn store(work: Work) {
+  before = replace(edit @unchanged, work.pattern)
   overwritten = read_stored()
 
   // The address would bring the link's pattern back at the next reload.
   if not @link_code.is_empty() { router.replace("#") }
-  is_stored = Storage.set(:local, storage_key, pattern_code.encode(studio.pattern))
-  if not is_stored and not @has_warned {
+
+  // If there's no room for both, this pattern comes before the last drawing.
+  if write_stored(work) or (last_drawing.make_room() and write_stored(work)) {
+    own = replace(edit @own_stored, work)
+    other = overwritten else return
+
+    // If another tab has moved on, its drawings are newer than one that's thrown away here.
+    if own is not none and other != own and not work.is_drawn_on { last_drawing.prefer_stored() }
+    if other != own and other != work { last_drawing.keep(other) }
+    if other.pattern != before and other.pattern != work.pattern { offer_back(other) }
+  } else if not @has_warned {
     @has_warned = true
     toasts.show(
       "This browser won't remember the pattern. Copy its link to keep it.",
       kind: :warning,
     )
   }
-
-  if is_stored and overwritten is some(other) and other != before and other != studio.pattern {
-    offer_back(other)
-  }
 }
 
 // A change to a link's pattern, or in a tab that's out of date, overwrites some other pattern,
 // which Undo may never have had. This may be its last copy, so the offer stays until it's answered.
-action offer_back(overwritten: Pattern) {
+action offer_back(overwritten: Work) {
   overlap if running
 
-  if overwritten.drawing.is_empty() { return }
+  if overwritten.pattern.drawing.is_empty() { return }
   notice = "This has replaced the pattern that your browser remembered."
   if await toasts.show_with_button(notice, "Bring it back", duration: 0s) {
     studio.replace_with(overwritten)

@@ -1,21 +1,27 @@
 // The pattern that's being made, and the ways to change it.
 import extra/undo
 import ./hand
+import ./last_drawing
 import ./playback
 import ../doodle
 import ../geometry/dab
 import ../geometry/layout { Layout, Viewport, Zoom }
 import ../geometry/vector { Vector }
-import ../pattern { Pattern }
+import ../pattern { Pattern, Work }
 import ../rules/cell { Petals, Shape }
 import ../rules/drawing { Brush, Drawing, Ink, Pen, Touch }
 import ../rules/mirror { Delay, Mirror, Tint }
 
 type Slider = petals | zoom | delay(Mirror) | tint(Mirror)
 
+// What Undo goes back to. Two in a row differ in `replacements` if one took the other's place.
+data Version { work: Work, replacements: Int }
+
 pub var pattern = Pattern { drawing: doodle.sample(:triangle) }
 pub var pen = Pen {}
-var history = undo.History<Pattern>.new(max_steps: 200)
+var is_drawn_on = false
+var replacements = 0
+var history = undo.History<Version>.new(max_steps: 200)
 var last_slid: Slider? = none
 var stage_size = (960.0, 800.0)
 
@@ -31,6 +37,16 @@ pub live shows_sample = @pattern.drawing == @sample
 
 pub live can_undo = @history.can_undo()
 pub live can_redo = @history.can_redo()
+
+pub fn work() -> Work { Work { pattern: @pattern, is_drawn_on: @is_drawn_on } }
+
+fn version() -> Version { Version { work: work(), replacements: @replacements } }
+
+fn show(shown: Version) {
+  @pattern = shown.work.pattern
+  @is_drawn_on = shown.work.is_drawn_on
+  @replacements = shown.replacements
+}
 
 pub fn resize(width: F64, height: F64) { @stage_size = (max(width, 1.0), max(height, 1.0)) }
 
@@ -71,6 +87,7 @@ pub fn set_brush(brush: Brush) { @pen.brush = brush }
 pub fn begin_stroke() {
   begin_step()
   if @shows_sample { @pattern.drawing = Drawing() }
+  @is_drawn_on = true
 }
 
 pub fn add_mark(point: Vector, touch: Touch) {
@@ -79,31 +96,37 @@ pub fn add_mark(point: Vector, touch: Touch) {
 }
 
 // Takes the sample's place as the page opens, so there's nothing to undo.
-pub fn begin_with(first: Pattern) {
-  @pattern = first
+pub fn begin_with(first: Work) {
+  show(Version { work: first, replacements: 0 })
   playback.preview()
 }
 
-pub fn replace_with(other: Pattern) {
+pub fn replace_with(other: Work) {
+  end_step()
+  last_drawing.keep(work())
+  look_at(other)
+}
+
+// A link that's only looked at doesn't replace the person's drawing, which is still remembered.
+pub fn look_at(other: Work) {
   begin_step()
-  @pattern = other
+  show(Version { work: other, replacements: @replacements + 1 })
 }
 
 pub fn surprise() {
-  replace_with(doodle.surprise(Random.below(1 << 30)))
+  replace_with(Work { pattern: doodle.surprise(Random.below(1 << 30)) })
   playback.introduce()
 }
 
 pub fn clear() {
   if @pattern.drawing.is_empty() { return }
-  begin_step()
-  @pattern.drawing = Drawing()
+  replace_with(Work { pattern: Pattern { ..@pattern, drawing: Drawing() } })
 }
 
 // Starts something that Undo takes back as a whole. That ends any stroke that's being drawn.
 pub fn begin_step() {
   end_step()
-  @history.record(@pattern)
+  @history.record(version())
 }
 
 fn end_step() {
@@ -119,10 +142,23 @@ fn slide(slider: Slider) {
 
 pub fn step_back() {
   end_step()
-  if @history.undo(edit @pattern) { playback.skip_to_end() }
+  var earlier = version()
+  if not @history.undo(edit earlier) { return }
+
+  // Two drawings that changed places change back.
+  if earlier.replacements != @replacements and earlier.work.is_drawn_on {
+    last_drawing.keep(work())
+  }
+
+  show(earlier)
+  playback.skip_to_end()
 }
 
 pub fn step_forward() {
   end_step()
-  if @history.redo(edit @pattern) { playback.skip_to_end() }
+  var later = version()
+  if not @history.redo(edit later) { return }
+  if later.replacements != @replacements { last_drawing.keep(work()) }
+  show(later)
+  playback.skip_to_end()
 }

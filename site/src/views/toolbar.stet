@@ -1,10 +1,15 @@
 import icons
 import ./icon_button { IconButton }
 import ../state/commands
+import ../state/last_drawing
 import ../state/studio
 
 pub view Toolbar() {
   <div class="floating toolbar" role="group" aria-label="Tools">
+    // It comes first, since the bar grows to the left, so no other button moves when it appears.
+    if last_drawing.can_bring_back {
+      <button class="ghost" on.click={last_drawing.bring_back()}>"Last drawing"</button>
+    }
     <IconButton
       label="Undo"
       icon={icons.undo_2}
