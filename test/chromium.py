@@ -1,4 +1,5 @@
 """Drives the built site in Chromium, for the scripts that do what a page test can't."""
+import base64
 import fcntl
 import functools
 import http.server
@@ -23,7 +24,29 @@ function slide(name, value) {
   slider.value = value
   slider.dispatchEvent(new Event("input", { bubbles: true }))
 }
+
+function click(name) {
+  const controls = [...document.querySelectorAll("button, label")]
+  controls.find(it => (it.ariaLabel ?? it.textContent.trim()) == name).click()
+}
+
+const toasts = () => [...document.querySelectorAll(".toast")].map(it => it.textContent)
 """
+
+
+def link_to(steps):
+    """A link to a triangle, with a mark for each (x, y) step. pattern_code.stet has the format."""
+    numbers = [1, 0, 100, 24, -40, 0, -10, 0, 0, 0, 0, len(steps)]
+    gold_move = 22
+    for x, y in steps:
+        numbers += [gold_move, x, y, 1]
+    code = bytearray()
+    for number in numbers:
+        while not -64 <= number < 64:
+            code.append(number & 127 | 128)
+            number >>= 7
+        code.append(number & 127)
+    return "#" + base64.urlsafe_b64encode(code).decode().rstrip("=")
 
 
 class QuietHandler(http.server.SimpleHTTPRequestHandler):
@@ -81,6 +104,7 @@ class Tab:
     def __init__(self, chromium, address, script=""):
         self.chromium = chromium
         profile = chromium.call("Target.createBrowserContext")["browserContextId"]
+        chromium.call("Browser.setDownloadBehavior", behavior="deny", browserContextId=profile)
         target = chromium.call("Target.createTarget", url="about:blank", browserContextId=profile)
         self.session = chromium.call("Target.attachToTarget", **target, flatten=True)["sessionId"]
         self.call("Page.enable")

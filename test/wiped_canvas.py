@@ -1,5 +1,6 @@
 #!/usr/bin/env python3
-"""Checks that the ink comes back after the browser has wiped the page's canvases.
+"""Checks that the stage gets its ink back, and a saved picture never lacks any, when the browser
+wipes the page's canvases.
 
 A browser does that when its GPU is reset, as it may be on waking from sleep. A page test can't
 reach the canvases that are off the screen, so this drives the built site in Chromium.
@@ -40,7 +41,7 @@ async function seek(frame) {
 // Where a line was painted in two turns, a few pixels at the joint get two coats.
 const hasInk = expected => Math.abs(inkedPixels() - expected) < expected / 100
 
-async function check() {
+async function checkStage() {
   const faults = []
   const expectInk = async (when, expected) => {
     const deadline = performance.now() + 10000
@@ -68,11 +69,56 @@ async function check() {
   await expectInk("wiped twice as the frame changes", finished)
   return faults
 }
+
+const files = []
+const createObjectURL = URL.createObjectURL
+URL.createObjectURL = file => (files.push(file), createObjectURL(file))
+
+// Gives the checksum of each file that's saved, and each message that's shown.
+async function save(disturb = async () => {}) {
+  click("Save picture")
+  await disturb()
+  await until(() => !document.querySelector("[aria-busy=true]"))
+  await nextPaint()
+  const outcome = toasts()
+  while (toasts().length) {
+    click("Dismiss")
+    await nextPaint()
+  }
+
+  for (const file of files.splice(0)) {
+    outcome.push(new Uint8Array(await crypto.subtle.digest("SHA-1", await file.arrayBuffer())).join(""))
+  }
+
+  return outcome.join(" and ")
+}
+
+async function checkSaves(disturbances) {
+  await seek(0)
+  const faults = []
+  const whole = await save()
+  if (!/^[0-9]+$/.test(whole)) faults.push(`an undisturbed save gave "${whole}"`)
+  for (const [when, disturb] of Object.entries(disturbances)) {
+    const outcome = await save(disturb)
+    const isRefused = /^This browser couldn't make the picture[^0-9]*$/.test(outcome)
+    if (outcome != whole && !isRefused) faults.push(`${when}: the save gave "${outcome}"`)
+  }
+
+  if ((await save()) != whole) faults.push("the next save isn't whole")
+  return faults
+}
+
+const soon = { "wiped after 0.2 s": () => new Promise(done => setTimeout(done, 200)).then(wipe) }
 """
 
 
+def zigzag(marks):
+    return chromium.link_to([(20 if i // 10 % 2 else -20, 1 if i % 20 == 0 else 0) for i in range(marks)])
+
+
 def find_faults(open_tab):
-    return open_tab(script=HELPERS).evaluate("check()")
+    yield from open_tab(script=HELPERS).evaluate("checkStage()")
+    yield from open_tab(zigzag(3000), HELPERS).evaluate("checkSaves(soon)")
 
 
 chromium.run(find_faults)
