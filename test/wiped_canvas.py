@@ -17,12 +17,20 @@ HTMLCanvasElement.prototype.getContext = function (...args) {
   return context
 }
 
-function wipe() {
-  for (const context of [...contexts]) {
-    context.canvas.dispatchEvent(new Event("contextlost", { cancelable: true }))
-    context.reset()
-    context.canvas.dispatchEvent(new Event("contextrestored"))
-  }
+function lose(context) {
+  context.isContextLost = () => true
+  context.canvas.dispatchEvent(new Event("contextlost", { cancelable: true }))
+  context.reset()
+}
+
+function restore(context) {
+  delete context.isContextLost
+  context.canvas.dispatchEvent(new Event("contextrestored"))
+}
+
+function wipe(wiped = [...contexts]) {
+  wiped.forEach(lose)
+  wiped.forEach(restore)
 }
 
 function inkedPixels() {
@@ -75,9 +83,10 @@ const createObjectURL = URL.createObjectURL
 URL.createObjectURL = file => (files.push(file), createObjectURL(file))
 
 // Gives the checksum of each file that's saved, and each message that's shown.
-async function save(disturb = async () => {}) {
+async function save(disturb = () => {}) {
+  disturb()
   click("Save picture")
-  await disturb()
+  await nextPaint()
   await until(() => !document.querySelector("[aria-busy=true]"))
   await nextPaint()
   const outcome = toasts()
@@ -108,7 +117,38 @@ async function checkSaves(disturbances) {
   return faults
 }
 
-const soon = { "wiped after 0.2 s": () => new Promise(done => setTimeout(done, 200)).then(wipe) }
+const soon = { "wiped after 0.2 s": () => setTimeout(wipe, 200) }
+
+// Runs `act` just before the next call of a method.
+function before(type, method, act) {
+  const original = type.prototype[method]
+  type.prototype[method] = function (...args) {
+    type.prototype[method] = original
+    act()
+    return original.apply(this, args)
+  }
+}
+
+const moments = {
+  "after the first turn of ink": act => before(CanvasRenderingContext2D, "stroke", () => queueMicrotask(act)),
+  "as the layers are put together": act => before(CanvasRenderingContext2D, "drawImage", act),
+  "just before it's encoded": act => before(HTMLCanvasElement, "toBlob", act),
+  "while it's encoded": act => before(HTMLCanvasElement, "toBlob", () => queueMicrotask(act)),
+}
+
+// A save makes three canvases, and a browser may lose only those that were on the GPU.
+const newest = back => [...contexts].at(-back)
+const losses = {
+  "all wiped": () => wipe(),
+  "lost for good": () => [1, 2, 3].map(newest).forEach(lose),
+  ...Object.fromEntries([1, 2, 3].map(back => [`canvas ${back} wiped`, () => wipe([newest(back)])])),
+}
+
+const everyWay = Object.fromEntries(
+  Object.entries(moments).flatMap(([when, at]) =>
+    Object.entries(losses).map(([what, act]) => [`${what} ${when}`, () => at(act)])
+  )
+)
 """
 
 
@@ -119,6 +159,7 @@ def zigzag(marks):
 def find_faults(open_tab):
     yield from open_tab(script=HELPERS).evaluate("checkStage()")
     yield from open_tab(zigzag(3000), HELPERS).evaluate("checkSaves(soon)")
+    yield from open_tab(zigzag(400), HELPERS).evaluate("checkSaves(everyWay)")
 
 
 chromium.run(find_faults)
