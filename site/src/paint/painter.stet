@@ -33,6 +33,11 @@ pub fn Painter.paint(edit self, scene: Scene, density: F64) -> Bool {
   is_complete
 }
 
+// A browser wipes canvases when its GPU is reset, and painting on doesn't bring the ink back.
+pub fn Painter.is_intact(self) -> Bool {
+  @ink.sheet.is_intact() and @glow.is_intact() and @sheet.is_intact()
+}
+
 fn Painter.compose(self, scene: Scene, density: F64) {
   viewport = scene.layout.viewport
 

@@ -31,6 +31,13 @@ pub fn Sheet.reset(self, viewport: Viewport, density: F64) {
   @context.line_join = :round
 }
 
+// Whether it still has all that's been painted since it was reset. A browser that wipes a canvas
+// also forgets its settings. One that can't say whether a context is lost is judged by those alone.
+pub fn Sheet.is_intact(self) -> Bool {
+  is_lost = @context.is_context_lost() catch _ { false }
+  not is_lost and @context.line_cap == :round
+}
+
 // Until the context is restored, what's drawn in the chamber lands in a reflection. A wide line is
 // cut off at the mirrors. Its other half belongs to the next cell, which may be late.
 pub fn Sheet.enter(self, reflection: Reflection) {

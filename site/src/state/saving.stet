@@ -18,15 +18,18 @@ pub action save_picture() {
       and identical(painted.layout, old studio.cells)
   }
 
+  // Nor is it saved unless its canvases were found to be intact.
+  claim before Files.download(_) { last Painter.is_intact returned true }
+
   (layout, drawing) = (studio.cells, studio.pattern.drawing)
   finished = Scene { layout, drawing, frame: scene.final_frame(drawing, layout) }
   canvas = document.create_element("canvas")
   var painter = Painter(canvas)
   density = longest_side / max(layout.viewport.width, layout.viewport.height)
   while not await painter.paint(finished, density) {}
-  if await canvas.blob("image/png") is some(picture) {
+  if await canvas.blob("image/png") is some(picture) and painter.is_intact() {
     Files.download(File([picture], "kaleidoscope.png", type: "image/png"))
   } else {
-    toasts.show("This browser couldn't make the picture.", kind: :error)
+    toasts.show("This browser couldn't make the picture. Try saving it again.", kind: :error)
   }
 }
