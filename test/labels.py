@@ -53,7 +53,40 @@ async function choose(shape, slider, value) {
   await painted()
   slide(slider, value)
 }
+
+async function checkSizes(when) {
+  const faults = []
+  for (const [shape, letters] of [["Triangle", "ABC"], ["Square", "ABCD"]]) {
+    for (let size = 40; size <= 200; size += size < 100 ? 5 : 20) {
+      await choose(shape, "Size", size)
+      faults.push(...(await check(`${when}, ${shape} at ${size}%`, letters)))
+    }
+  }
+
+  return faults
+}
+
+// The cell at the bottom has the longest route, and so the tallest caption.
+async function checkPetals(when) {
+  const faults = []
+  for (let petals = 2; petals <= 16; petals++) {
+    await choose("Wedge", "Petals", petals)
+    slide("Size", petals % 2 ? 40 : 200)
+    const { x, y, width, height } = box("canvas")
+    const spot = { clientX: x + width / 2, clientY: y + height / 2 + 50, bubbles: true }
+    document.querySelector("canvas").dispatchEvent(new PointerEvent("pointermove", spot))
+    faults.push(...(await check(`${when}, ${petals} petals`, "AB", petals)))
+  }
+
+  const caption = document.querySelector(".caption").textContent
+  return caption.includes("960 frames late") ? faults : [`${when}: the caption is ${caption}`]
+}
 """
+
+# The controls are under the stage up to a width of 703, and beside it from there.
+WINDOWS = [
+    (390, 800), (390, 2400), (600, 1000), (703, 800), (704, 800), (1024, 800), (1280, 800), (5120, 800),
+]
 
 
 def open_with_delays(open_tab, width, height):
@@ -68,6 +101,16 @@ def find_faults(open_tab):
     yield from tab.evaluate("slide('Size', 40), check('a triangle at 40%', 'ABC')")
     tab = open_with_delays(open_tab, 390, 800)
     yield from tab.evaluate("choose('Wedge', 'Petals', 16).then(() => check('16 petals', 'AB', 16))")
+
+    # A touch screen has the largest buttons, and these mirrors give the longest numbers.
+    tab.call("Emulation.setTouchEmulationEnabled", enabled=True)
+    for mirror in "AB":
+        tab.evaluate(f"slide('Delay of mirror {mirror}', 60), slide('Tint of mirror {mirror}', -90)")
+    for width, height in WINDOWS:
+        tab.resize(width, height)
+        tab.evaluate("nextPaint()")
+        yield from tab.evaluate(f"checkSizes('{width} by {height}')")
+        yield from tab.evaluate(f"checkPetals('{width} by {height}')")
 
 
 chromium.run(find_faults)
