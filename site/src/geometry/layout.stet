@@ -112,13 +112,6 @@ fn is_outside(points: [Vector], outline: [Vector]) -> Bool {
   plane.sides(outline).any(side => points.all(point => side.depth(point) <= 0.0))
 }
 
-// A wedge has no middle, so its center is a spot that's well out from the tip, but on the screen.
-pub fn Layout.center_of(self, placement: Placement) -> Vector {
-  if @shape is not :wedge(_) { return placement.origin }
-  radius = 0.31 * min(@viewport.width, @viewport.height) / @viewport.scale()
-  placement.place(Vector { y: -radius })
-}
-
 pub fn Layout.delays(self) -> List<Size> { @reflections.map(reflection => reflection.route.delay) }
 
 pub fn Layout.reflection_at(self, point: Vector) -> read Reflection? {

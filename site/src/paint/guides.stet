@@ -2,6 +2,7 @@
 import browser
 import ./colors
 import ./sheet { Sheet }
+import ../geometry/labels { Label }
 import ../geometry/layout { Layout, Reflection }
 import ../geometry/plane { Placement }
 import ../geometry/vector { Vector }
@@ -18,22 +19,19 @@ pub data Guides {
 pub fn paint(sheet: Sheet, layout: Layout, guides: Guides) {
   if guides.shows_mirrors { paint_grid(sheet, layout) }
   if guides.traced is some(reflection) { paint_route(sheet, layout, reflection) }
+  numbers = if guides.shows_delays { labels.numbers(layout) } else { [] }
   if guides.shows_mirrors {
     // A dark border keeps the mirrors apart from the ink.
     sheet.begin_path(layout.reflections[0].outline)
     sheet.context.close_path()
     sheet.stroke(colors.night, pixels(layout, 7.0))
-    for mirror in layout.shape.mirrors() {
-      paint_mirror(sheet, layout, mirror, guides.glazing.glass(mirror).delay > 0)
+    letters = labels.letters(layout, numbers)
+    for i, mirror in layout.shape.mirrors() {
+      paint_mirror(sheet, layout, mirror, letters[i], guides.glazing.glass(mirror).delay > 0)
     }
   }
 
-  if guides.shows_delays {
-    for reflection in layout.reflections {
-      center = layout.center_of(reflection.placement)
-      paint_badge(sheet, layout, "{reflection.route.delay}", center, colors.night, "white")
-    }
-  }
+  for number in numbers { paint_badge(sheet, layout, number, colors.night, "white") }
 }
 
 fn pixels(layout: Layout, count: F64) -> F64 { count / layout.viewport.scale() }
@@ -47,25 +45,21 @@ fn paint_grid(sheet: Sheet, layout: Layout) {
   sheet.stroke(colors.grid, pixels(layout, 1.0))
 }
 
-fn paint_mirror(sheet: Sheet, layout: Layout, mirror: Mirror, is_slow: Bool) {
+fn paint_mirror(sheet: Sheet, layout: Layout, mirror: Mirror, letter: Label, is_slow: Bool) {
   edge = plane.mirror_edge(layout.shape.chamber(), mirror)
   color = if is_slow { colors.slow_mirror } else { colors.quick_mirror }
   sheet.begin_path([edge.from, edge.to])
   sheet.stroke(color, pixels(layout, if is_slow { 3.5 } else { 2.0 }))
-
-  // The letter stands just outside the mirror, level with the chamber's center.
-  center = layout.center_of(layout.reflections[0].placement)
-  spot = center - edge.inward() * (edge.depth(center) + pixels(layout, 16.0))
-  paint_badge(sheet, layout, mirror.letter, spot, color, colors.night)
+  paint_badge(sheet, layout, letter, color, colors.night)
 }
 
 fn paint_route(sheet: Sheet, layout: Layout, reflection: Reflection) {
   chamber = layout.shape.chamber()
   var cell = chamber
-  var centers: List<Vector> = [layout.center_of(Placement(chamber, cell))]
+  var centers: List<Vector> = [labels.center_of(layout, Placement(chamber, cell))]
   for mirror in reflection.route.bounces {
     cell = cell.across(mirror)
-    centers.push(layout.center_of(Placement(chamber, cell)))
+    centers.push(labels.center_of(layout, Placement(chamber, cell)))
   }
 
   sheet.begin_path(reflection.outline)
@@ -77,16 +71,16 @@ fn paint_route(sheet: Sheet, layout: Layout, reflection: Reflection) {
 }
 
 // Text is drawn in pixels, since browsers round a font that's a fraction of a unit high.
-fn paint_badge(sheet: Sheet, layout: Layout, text: Str, spot: Vector, color: Str, text_color: Str) {
+fn paint_badge(sheet: Sheet, layout: Layout, label: Label, color: Str, text_color: Str) {
   context = sheet.context
   context.save()
-  context.translate(spot.x, spot.y)
+  context.translate(label.spot.x, label.spot.y)
   context.scale(pixels(layout, 1.0), pixels(layout, 1.0))
   context.fill_style = color
-  sheet.fill_circle(Vector {}, if text.size > 2 { 14.0 } else { 11.0 })
+  sheet.fill_circle(Vector {}, label.radius())
   context.fill_style = text_color
   context.font = "700 12px system-ui, sans-serif"
   context.text_align = :center
-  context.fill_text(text, 0, 4.5)
+  context.fill_text(label.text, 0, 4.5)
   context.restore()
 }

@@ -14,3 +14,16 @@ p {
   font-size: 0.9375rem;
   text-align: center;
 }
+
+/* On a phone, even three lines have to stay under a wedge's numbers. See geometry/labels.stet. */
+@media (width < 44rem) {
+  .caption {
+    bottom: 4.25rem;
+  }
+
+  p {
+    padding: 0.25rem 0.75rem;
+    font-size: 0.8125rem;
+    line-height: 1.25;
+  }
+}
