@@ -339,3 +339,14 @@ test "with room for only one, a surprise is remembered before the drawing that i
   tab.click("Last drawing")
   expect remembered(tab) == drawn
 }
+
+test "the button fits a narrow phone, and moves no other when it appears" {
+  tab = open_blank_tab()
+  tab.add_touch_screen()
+  tab.resize(each(320, 360, 390), 640)
+  tab.visit("/")
+  draw(tab, [drop])
+  before = tab.bounding_box("Undo")
+  tab.click("Clear")
+  expect tab.bounding_box("Last drawing").x >= 0.0 and tab.bounding_box("Undo") == before
+}
