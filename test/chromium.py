@@ -49,6 +49,21 @@ def link_to(steps):
     return "#" + base64.urlsafe_b64encode(code).decode().rstrip("=")
 
 
+def marks_in(code):
+    """Each mark of a pattern's code, as (x, y, touch)."""
+    numbers, number, shift = [], 0, 0
+    for byte in base64.urlsafe_b64decode(code + "=="):
+        number, shift = number | (byte & 127) << shift, shift + 7
+        if byte < 128:
+            numbers.append(number - (1 << shift) if byte & 64 else number)
+            number = shift = 0
+    marks, x, y = [], 0, 0
+    for at in range(12, len(numbers), 4):
+        x, y = x + numbers[at + 1], y + numbers[at + 2]
+        marks.append((x, y, ["down", "move", "up"][numbers[at] % 3]))
+    return marks
+
+
 class QuietHandler(http.server.SimpleHTTPRequestHandler):
     def log_message(self, *_):
         pass

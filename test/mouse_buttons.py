@@ -1,0 +1,35 @@
+#!/usr/bin/env python3
+"""Checks that a stroke lasts just as long as the left button is held. A page test has only that one."""
+import chromium
+
+BITS = {"left": 1, "right": 2, "middle": 4}
+
+# The middle of the stage, in the window. A pixel there is 5 of a mark's units.
+MIDDLE = (800, 400)
+
+
+def drawn_by(tab, steps, pointer="mouse"):
+    """Each step is a button to press or let go, or a move. Gives the marks, in pixels."""
+    tab.evaluate("click('Clear')")
+    x, y, held = *MIDDLE, set()
+    for step in steps:
+        if step in BITS:
+            held ^= {step}
+            event = {"type": "mousePressed" if step in held else "mouseReleased", "button": step}
+        else:
+            x, y = x + step[0], y + step[1]
+            event = {"type": "mouseMoved", "button": min(held, key=BITS.get, default="none")}
+        buttons = sum(BITS[button] for button in held)
+        tab.call("Input.dispatchMouseEvent", x=x, y=y, buttons=buttons, pointerType=pointer, **event)
+    code = tab.evaluate("nextPaint().then(() => localStorage.kaleidoscope)")
+    return [(x // 5, y // 5, touch) for x, y, touch in chromium.marks_in(code)]
+
+
+def find_faults(open_tab):
+    tab = open_tab(script="addEventListener('contextmenu', event => event.preventDefault())")
+    marks = drawn_by(tab, ["left", (20, 0), "right", "left", (0, -60), "right"])
+    if marks != [(0, 0, "down"), (20, 0, "move"), (20, 0, "up")]:
+        yield f"letting go of the left button before the right drew {marks}"
+
+
+chromium.run(find_faults)
