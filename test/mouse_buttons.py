@@ -1,5 +1,7 @@
 #!/usr/bin/env python3
 """Checks that a stroke lasts just as long as the left button is held. A page test has only that one."""
+import itertools
+
 import chromium
 
 BITS = {"left": 1, "right": 2, "middle": 4}
@@ -25,11 +27,31 @@ def drawn_by(tab, steps, pointer="mouse"):
     return [(x // 5, y // 5, touch) for x, y, touch in chromium.marks_in(code)]
 
 
+def expected_marks(changes):
+    """A stroke begins when the left button alone goes down, and ends when that goes up."""
+    lefts = [i for i, button in enumerate(changes) if button == "left"]
+    marks = []
+    for down, up in zip(lefts[::2], lefts[1::2]):
+        is_other_held = down % 2 == 1
+        if not is_other_held:
+            moves = [(10 * i, 0, "move") for i in range(down + 1, up + 1)]
+            marks += [(10 * down, 0, "down"), *moves, (10 * up, 0, "up")]
+    return marks
+
+
 def find_faults(open_tab):
     tab = open_tab(script="addEventListener('contextmenu', event => event.preventDefault())")
     marks = drawn_by(tab, ["left", (20, 0), "right", "left", (0, -60), "right"])
     if marks != [(0, 0, "down"), (20, 0, "move"), (20, 0, "up")]:
         yield f"letting go of the left button before the right drew {marks}"
+
+    # Two buttons go down and up in every order, with a move after each change. A pen's tip is its
+    # left button, and its barrel has the right.
+    for pointer, other in [("mouse", "right"), ("mouse", "middle"), ("pen", "right")]:
+        for changes in sorted(set(itertools.permutations(["left"] * 4 + [other] * 2))):
+            marks = drawn_by(tab, [step for button in changes for step in (button, (10, 0))], pointer)
+            if marks != expected_marks(changes):
+                yield f"a {pointer} with {changes} drew {marks}"
 
 
 chromium.run(find_faults)
