@@ -1,4 +1,5 @@
 // Turns the pointer's events on the stage into strokes.
+import browser
 import ./overlay
 import ./studio
 import ../geometry/vector { Vector }
@@ -47,6 +48,7 @@ pub fn move(event: PointerEvent) {
   // The pattern has moved under the pen, which would drag a line across it.
   if (event.width, event.height) != stage_size { return lift() }
   if event.id != pointer { return }
+  if not is_main_button_down(event) { return lift() }
   if held_at is some(start) {
     if (Vector { x: event.x, y: event.y } - start).length() < least_drag { return }
     begin(Stroke { pointer, tip, stage_size })
@@ -56,6 +58,12 @@ pub fn move(event: PointerEvent) {
   if (point - tip).length() * studio.viewport.scale() < least_step { return }
   @stroke = Stroke { pointer, tip: point, stage_size }
   studio.add_mark(point, :move)
+}
+
+// While another button is held, letting go of this one is reported only as a move.
+fn is_main_button_down(event: PointerEvent) -> Bool {
+  mouse = browser.event_of(event.handle)?.as<MouseEvent>() else panic("a pointer has buttons")
+  (mouse.buttons & 1) == 1
 }
 
 pub fn release(event: PointerEvent) {

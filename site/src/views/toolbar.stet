@@ -8,7 +8,9 @@ pub view Toolbar() {
   <div class="floating toolbar" role="group" aria-label="Tools">
     // It comes first, since the bar grows to the left, so no other button moves when it appears.
     if last_drawing.can_bring_back {
-      <button class="ghost last-drawing" on.click={last_drawing.bring_back()}>"Last drawing"</button>
+      <button class="ghost last-drawing" on.click={last_drawing.bring_back()}>
+        "Last drawing"
+      </button>
     }
     <IconButton
       label="Undo"
