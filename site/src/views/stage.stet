@@ -13,6 +13,16 @@ const greatest_density = 2.0
 // A browser wipes every canvas when its GPU is reset, so the stage then starts over with new ones.
 var wipes = 0
 
+// The pixel ratio can change with no change of size, as when the window moves to another screen.
+var ratio_changes = 0
+
+task count_ratio_changes {
+  loop {
+    _ = await window.match_media("(resolution: {window.device_pixel_ratio}dppx)").next_change()
+    @ratio_changes += 1
+  }
+}
+
 fn measure(canvas: HTMLCanvasElement) {
   box = canvas.get_bounding_client_rect()
   studio.resize(box.width, box.height)
@@ -24,11 +34,13 @@ fn keep_painted(canvas: HTMLCanvasElement) {
   canvas.on_contextrestored(_ => @wipes += 1)
   var painter = Painter(canvas)
   loop {
-    (shown, marked) = (playback.current_scene, overlay.shown)
+    (shown, marked, changes) = (playback.current_scene, overlay.shown, @ratio_changes)
     is_complete = await painter.paint(shown, min(window.device_pixel_ratio, greatest_density))
     guides.paint(painter.sheet, shown.layout, marked)
     if is_complete {
-      await until playback.current_scene != shown or overlay.shown != marked
+      await until playback.current_scene != shown
+        or overlay.shown != marked
+        or @ratio_changes != changes
     }
   }
 }
