@@ -137,10 +137,10 @@ class Tab:
             sys.exit(f"{code}: {answer['exceptionDetails']}")
         return answer["result"].get("value")
 
-    def resize(self, width, height):
+    def resize(self, width, height, pixel_ratio=1):
         self.call(
             "Emulation.setDeviceMetricsOverride",
-            width=width, height=height, deviceScaleFactor=1, mobile=False,
+            width=width, height=height, deviceScaleFactor=pixel_ratio, mobile=False,
         )
 
 
