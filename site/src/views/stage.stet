@@ -14,12 +14,20 @@ const greatest_density = 2.0
 var wipes = 0
 
 // The pixel ratio can change with no change of size, as when the window moves to another screen.
-var ratio_changes = 0
+var pixel_ratio = window.device_pixel_ratio
 
-task count_ratio_changes {
+task hear_pixel_ratio {
+  restart on @pixel_ratio
+
+  _ = await window.match_media("(resolution: {@pixel_ratio}dppx)").next_change()
+  @pixel_ratio = window.device_pixel_ratio
+}
+
+// A browser doesn't always announce the change.
+task check_pixel_ratio {
   loop {
-    _ = await window.match_media("(resolution: {window.device_pixel_ratio}dppx)").next_change()
-    @ratio_changes += 1
+    await sleep(500ms)
+    @pixel_ratio = window.device_pixel_ratio
   }
 }
 
@@ -34,13 +42,13 @@ fn keep_painted(canvas: HTMLCanvasElement) {
   canvas.on_contextrestored(_ => @wipes += 1)
   var painter = Painter(canvas)
   loop {
-    (shown, marked, changes) = (playback.current_scene, overlay.shown, @ratio_changes)
-    is_complete = await painter.paint(shown, min(window.device_pixel_ratio, greatest_density))
+    (shown, marked, ratio) = (playback.current_scene, overlay.shown, @pixel_ratio)
+    is_complete = await painter.paint(shown, min(ratio, greatest_density))
     guides.paint(painter.sheet, shown.layout, marked)
     if is_complete {
       await until playback.current_scene != shown
         or overlay.shown != marked
-        or @ratio_changes != changes
+        or @pixel_ratio != ratio
     }
   }
 }
