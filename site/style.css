@@ -90,10 +90,6 @@ aside footer {
   margin-top: auto;
 }
 
-.whole-row {
-  grid-column: 1 / -1;
-}
-
 h1 {
   font-size: 1.6rem;
   font-weight: 500;
@@ -143,6 +139,10 @@ input[type="range"] {
 
 dialog {
   width: 36rem;
+}
+
+dialog.movie {
+  width: 27rem;
 }
 
 dl.shortcuts {

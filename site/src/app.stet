@@ -3,10 +3,12 @@ import site
 import widgets/toasts
 import widgets/tooltips
 import ./state/commands
+import ./state/filming
 import ./views/actions { Actions }
 import ./views/caption { Caption }
 import ./views/help { Help }
 import ./views/mirror_controls { MirrorControls }
+import ./views/movie_dialog { MovieDialog }
 import ./views/overlay_switches { OverlaySwitches }
 import ./views/pen_picker { PenPicker }
 import ./views/shape_picker { ShapePicker }
@@ -38,6 +40,7 @@ view Page() {
       <Actions/>
     </aside>
     if commands.shows_help { <Help/> }
+    if filming.offered is some(offered) { <MovieDialog offered={offered}/> }
     <toasts.ToastList/>
     <tooltips.Tooltips/>
   </main>

@@ -1,5 +1,6 @@
 // The keyboard's shortcuts.
 import widgets/shortcuts { Command }
+import ./filming
 import ./overlay
 import ./playback
 import ./saving
@@ -15,6 +16,7 @@ pub type Action =
   | clear
   | surprise
   | save
+  | movie
   | mirrors
   | delays
   | controls
@@ -30,6 +32,7 @@ pub const all: List<Command<Action>> = [
   Command { id: :clear, label: "Clear", keys: "c" },
   Command { id: :surprise, label: "Surprise me", keys: "n" },
   Command { id: :save, label: "Save picture", keys: "s" },
+  Command { id: :movie, label: "Save movie", keys: "v" },
   Command { id: :mirrors, label: "Show mirrors", keys: "m" },
   Command { id: :delays, label: "Show delays", keys: "d" },
   Command { id: :controls, label: "Hide the controls", keys: "f" },
@@ -59,6 +62,7 @@ pub fn run(wanted: Action) {
     :clear => studio.clear()
     :surprise => studio.surprise()
     :save => if not studio.pattern.drawing.is_empty() { saving.save_picture() }
+    :movie => filming.offer()
     :mirrors => overlay.toggle_mirrors()
     :delays => overlay.toggle_delays()
     :controls => @shows_controls = not @shows_controls

@@ -81,6 +81,9 @@ test "a key that's held down acts again just if it steps through frames or throu
     tab.key_repeat(keys[keys.size - 1])
     if state_of(tab) != once { repeating.push(command.label) }
     for key in keys { tab.key_up(key) }
+
+    // A dialog would keep the later keys from the page.
+    if tab.is_visible(role(:dialog)) { tab.press("escape") }
   }
 
   expect repeating == ["One frame back", "One frame on", "Undo", "Redo"]

@@ -1,4 +1,5 @@
 import icons { Icon }
+import ../state/filming
 import ../state/keeping
 import ../state/saving
 import ../state/studio
@@ -7,7 +8,7 @@ pub view Actions() {
   live is_empty = studio.pattern.drawing.is_empty()
 
   <footer>
-    <button class="whole-row" on.click={studio.surprise()}>
+    <button on.click={studio.surprise()}>
       <Icon name={icons.sparkles}/>"Surprise me"
     </button>
     <button disabled={@is_empty} on.click={keeping.copy_link()}>
@@ -20,6 +21,9 @@ pub view Actions() {
       on.click={saving.save_picture()}
     >
       <Icon name={icons.download}/>"Save picture"
+    </button>
+    <button class="primary" disabled={@is_empty} on.click={filming.offer()}>
+      <Icon name={icons.film}/>"Save movie"
     </button>
   </footer>
 }
