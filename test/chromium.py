@@ -40,6 +40,10 @@ def link_to(steps):
     gold_move = 22
     for x, y in steps:
         numbers += [gold_move, x, y, 1]
+    return link_of(numbers)
+
+
+def link_of(numbers):
     code = bytearray()
     for number in numbers:
         while not -64 <= number < 64:

@@ -33,6 +33,15 @@ pub fn Painter.paint(edit self, scene: Scene, density: F64) -> Bool {
   is_complete
 }
 
+// Does one turn of painting, for a canvas that nobody sees. Returns false if there's more to do.
+pub fn Painter.paint_turn(edit self, scene: Scene, density: F64) -> Bool {
+  claim if result { @ink.shows(scene) }
+
+  if not @ink.paint_some(scene, density) { return false }
+  @compose(scene, density)
+  true
+}
+
 // A browser wipes canvases when its GPU is reset, and painting on doesn't bring the ink back.
 pub fn Painter.is_intact(self) -> Bool {
   @ink.sheet.is_intact() and @glow.is_intact() and @sheet.is_intact()

@@ -1,14 +1,22 @@
-// Offers the ripple as a movie.
+// Offers the ripple as a movie, and saves it.
+import browser
+import tasks
+import widgets/toasts
 import ./studio
+import ../movie/camera
 import ../movie/movie { Format, Movie }
 
 pub var format = Format.square
 var is_choosing = false
 
+// The movie that's being made. It has its own copy of the pattern.
+var making: Movie? = none
+pub live is_making = @making is not none
+
 // The movie that the dialog describes, while that's open.
 pub live offered: Movie? = if @is_choosing { Movie.of(studio.pattern, @format) } else { none }
 
-pub fn offer() { @is_choosing = true }
+pub fn offer() { @is_choosing = not @is_making }
 
 pub fn withdraw() { @is_choosing = false }
 
@@ -19,4 +27,24 @@ task withdraw_when_empty {
   run while @is_choosing and @offered is none
 
   withdraw()
+}
+
+pub fn start() {
+  if not @is_making { @making = Movie.of(studio.pattern, @format) }
+  withdraw()
+}
+
+task save_movie {
+  run while @making is some(chosen)
+
+  // Even a panic has to end in a message, and make way for the next movie.
+  filmed = await tasks.isolated(() => await camera.film(chosen)) catch _ { none }
+  if filmed is some(bytes) {
+    Files.download(File([Uint8Array(bytes)], "kaleidoscope.mp4", type: "video/mp4"))
+  } else {
+    // The person may be in another tab, so this stays until it's dismissed.
+    toasts.show("This browser couldn't make the movie. Try it again.", kind: :error, duration: 0s)
+  }
+
+  @making = none
 }

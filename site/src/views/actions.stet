@@ -22,7 +22,12 @@ pub view Actions() {
     >
       <Icon name={icons.download}/>"Save picture"
     </button>
-    <button class="primary" disabled={@is_empty} on.click={filming.offer()}>
+    <button
+      class="primary"
+      disabled={@is_empty}
+      aria-busy={filming.is_making}
+      on.click={filming.offer()}
+    >
       <Icon name={icons.film}/>"Save movie"
     </button>
   </footer>

@@ -12,7 +12,7 @@ const still_density = 0.5
 pub view MovieDialog(offered: Movie) {
   <dialog.Dialog class="movie" aria-labelledby="movie-title" on.close={filming.withdraw()}>
     <h2 id="movie-title">"Save the ripple as a movie"</h2>
-    <form>
+    <form on.submit={filming.start()}>
       <div role="radiogroup" aria-label="Format">
         for format in Format.all {
           <label>
@@ -31,6 +31,7 @@ pub view MovieDialog(offered: Movie) {
       <p role="status">{words.length(offered.timing)}</p>
       <footer>
         <button type="button" on.click={filming.withdraw()}>"Close"</button>
+        <button class="primary">"Make movie"</button>
       </footer>
     </form>
   </dialog.Dialog>
