@@ -22,7 +22,8 @@ main {
   --accent: #2e2d4c;
   --muted-foreground: #a7a8c6;
   display: grid;
-  grid-template: "controls stage" 100dvh / 20rem 1fr;
+  grid-template: "controls stage" minmax(0, 1fr) "progress stage" auto / 20rem 1fr;
+  height: 100dvh;
 }
 
 main.stage-only {
@@ -152,7 +153,7 @@ dl.shortcuts {
 /* A phone has the stage on top, and the controls scroll under it. */
 @media (width < 44rem) and (orientation: portrait) {
   main {
-    grid-template: "stage" 60dvh "controls" 40dvh / 100%;
+    grid-template: "stage" 60dvh "controls" minmax(0, 1fr) "progress" auto / 100%;
   }
 }
 

@@ -126,6 +126,7 @@ class Tab:
         chromium.call("Browser.setDownloadBehavior", behavior="deny", browserContextId=profile)
         target = chromium.call("Target.createTarget", url="about:blank", browserContextId=profile)
         self.session = chromium.call("Target.attachToTarget", **target, flatten=True)["sessionId"]
+        self.profile = profile
         self.call("Page.enable")
         self.call("Page.addScriptToEvaluateOnNewDocument", source=HELPERS + script)
         self.resize(1280, 800)
@@ -140,6 +141,14 @@ class Tab:
         if "exceptionDetails" in answer:
             sys.exit(f"{code}: {answer['exceptionDetails']}")
         return answer["result"].get("value")
+
+    def press(self, key):
+        for kind in ["keyDown", "keyUp"]:
+            self.call("Input.dispatchKeyEvent", type=kind, key=key)
+
+    def hide(self):
+        """Opens another tab in front of this one."""
+        self.chromium.call("Target.createTarget", url="about:blank", browserContextId=self.profile)
 
     def resize(self, width, height, pixel_ratio=1):
         self.call(

@@ -9,6 +9,7 @@ import ./views/caption { Caption }
 import ./views/help { Help }
 import ./views/mirror_controls { MirrorControls }
 import ./views/movie_dialog { MovieDialog }
+import ./views/movie_progress { MovieProgress }
 import ./views/overlay_switches { OverlaySwitches }
 import ./views/pen_picker { PenPicker }
 import ./views/shape_picker { ShapePicker }
@@ -39,6 +40,7 @@ view Page() {
       <OverlaySwitches/>
       <Actions/>
     </aside>
+    if filming.is_making { <MovieProgress/> }
     if commands.shows_help { <Help/> }
     if filming.offered is some(offered) { <MovieDialog offered={offered}/> }
     <toasts.ToastList/>

@@ -7,7 +7,7 @@ import ../paint/painter { Painter }
 import ../paint/scene { Scene }
 
 // Gives the bytes of the whole movie's file, or none if anything fails on the way.
-pub fn film(movie: Movie) -> List<u8>? {
+pub fn film(movie: Movie, report_percent: fn(Int)) -> List<u8>? {
   output = try encoder.open(movie)
   on_exit(() => output.close())
   var painter = Painter(document.create_element("canvas"))
@@ -20,6 +20,7 @@ pub fn film(movie: Movie) -> List<u8>? {
     }
 
     if not await output.add(picture, planes) { return none }
+    report_percent(100 * picture / timing.count_pictures())
   }
 
   track = try await output.finish()

@@ -12,6 +12,7 @@ var is_choosing = false
 // The movie that's being made. It has its own copy of the pattern.
 var making: Movie? = none
 pub live is_making = @making is not none
+pub var percent_done = 0
 
 // The movie that the dialog describes, while that's open.
 pub live offered: Movie? = if @is_choosing { Movie.of(studio.pattern, @format) } else { none }
@@ -34,11 +35,20 @@ pub fn start() {
   withdraw()
 }
 
+pub fn cancel() { @making = none }
+
 task save_movie {
   run while @making is some(chosen)
 
+  @percent_done = 0
+
   // Even a panic has to end in a message, and make way for the next movie.
-  filmed = await tasks.isolated(() => await camera.film(chosen)) catch _ { none }
+  filmed = await tasks.isolated(
+    () => await camera.film(chosen, percent => @percent_done = percent)
+  ) catch _ {
+    none
+  }
+
   if filmed is some(bytes) {
     Files.download(File([Uint8Array(bytes)], "kaleidoscope.mp4", type: "video/mp4"))
   } else {

@@ -1,4 +1,4 @@
-import test_tabs { BrowserTab, TestFile, css, open_tab, role, wait }
+import test_tabs { BrowserTab, TestFile, wait }
 import ../helpers { draw, drop, open_page }
 import ../movie/movie { drops }
 import ../pattern_code
@@ -7,10 +7,9 @@ with test_tabs
 
 // The browser encodes in real time, which no wait on the test's clock covers. So this asks until
 // it's done, and the test's time limit ends it if it never is.
-fn next_file(tab: BrowserTab) -> TestFile {
-  before = tab.downloads().size
-  while tab.downloads().size == before { wait(100ms) }
-  tab.downloads()[before]
+fn first_file(tab: BrowserTab) -> TestFile {
+  while tab.downloads().is_empty() { wait(100ms) }
+  tab.downloads()[0]
 }
 
 // The count of pictures, and their width and height.
@@ -29,7 +28,7 @@ test "the keyboard makes a movie, which leaves the page as it was" {
   tab.type("Frame", "25")
   before = state_of(tab)
   for key in ["v", "right", "enter"] { tab.press(key) }
-  file = next_file(tab)
+  file = first_file(tab)
   expect file.name == "kaleidoscope.mp4" and shape_of(file) == (210, 1280, 720)
   expect state_of(tab) == before and tab.is_visible("25 / 70") and tab.is_visible("Last drawing")
   tab.click("Undo")

@@ -20,3 +20,10 @@ input {
 .transport :global([aria-pressed="true"]) {
   color: var(--primary);
 }
+
+/* It moves over if a movie's progress is in its way. */
+@media (44rem <= width < 66rem), (width < 66rem) and (orientation: landscape) {
+  :global(.stage-only:has(.movie-progress)) .transport {
+    left: 16.25rem;
+  }
+}

@@ -1,0 +1,78 @@
+#!/usr/bin/env python3
+"""Checks what the person can do while a movie is being made.
+
+A page test's step waits for the whole movie, so this drives the built site in Chromium.
+"""
+import time
+
+import chromium
+import movies
+
+HELPERS = movies.HELPERS + """
+const progress = () => document.querySelector("progress")?.value
+const stored = () => localStorage.getItem("kaleidoscope")
+
+async function startPartway(format) {
+  await start(format)
+  await until(() => progress() >= 2)
+}
+
+async function expectTwoDrops(when, size) {
+  const saved = await finish()
+  expect(saved.length == 1 && !toasts().length, `${when}: ${saved.length} files, and "${toasts()}"`)
+  if (saved.length) await expectDrops(when, saved[0], `1320 pictures of ${size}`, 1, [0, 19, 20, 700])
+}
+
+async function checkCancel() {
+  await startPartway("Square")
+  click("Cancel")
+  await pause(0)
+  expect(!isMaking() && progress() == undefined, "it goes on after Cancel")
+  await start("Tall")
+  await expectTwoDrops("after Cancel", "720 by 1280")
+  return faults
+}
+"""
+
+# A browser gives a hidden tab no frames, and may hold its timers back for a minute each.
+NO_TIMERS = "setTimeout = setInterval = () => 0"
+
+
+def check_changes(tab):
+    tab.evaluate("startPartway('Square').then(() => click('Surprise me'))")
+    surprise = chromium.marks_in(tab.evaluate("nextPaint().then(stored)"))
+    for kind, x in [("mousePressed", 780), ("mouseMoved", 820), ("mouseReleased", 820)]:
+        tab.call("Input.dispatchMouseEvent", type=kind, x=x, y=400, button="left", buttons=int(kind != "mouseReleased"))
+    tab.resize(900, 700)
+    tab.press("v")
+    drawn = tab.evaluate("nextPaint().then(stored)")
+    if not tab.evaluate("isMaking() && !document.querySelector('dialog')"):
+        yield "v offered a second movie, or the first had ended"
+    yield from tab.evaluate("expectTwoDrops('after changes', '720 by 720').then(() => faults)")
+    if tab.evaluate("stored()") != drawn or chromium.marks_in(drawn)[:-3] != surprise:
+        yield "the surprise and the line aren't as they were left"
+
+
+def check_hidden(tab):
+    tab.evaluate("start('Square')")
+    tab.evaluate(NO_TIMERS)
+    tab.hide()
+    if not tab.evaluate("document.hidden && isMaking()"):
+        yield "the tab wasn't hidden in time"
+    deadline = time.monotonic() + 150
+    while not tab.evaluate("files.length") and time.monotonic() < deadline:
+        time.sleep(0.2)
+    if tab.evaluate("files.length") != 1:
+        yield "a hidden tab made no movie"
+
+
+def find_faults(open_tab):
+    two_drops = movies.drops(0, 1130)
+    yield from check_changes(open_tab(two_drops, HELPERS))
+    yield from open_tab(two_drops, HELPERS).evaluate("checkCancel()")
+
+    # Its first picture takes several turns to paint.
+    yield from check_hidden(open_tab(movies.link(movies.SLOW_SQUARE, movies.loops(1500, 0, 300, movies.FINE)), HELPERS))
+
+
+chromium.run(find_faults)
