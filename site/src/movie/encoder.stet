@@ -38,6 +38,12 @@ fn settings_for(movie: Movie) -> VideoEncoderConfig {
   )
 }
 
+pub fn can_encode(movie: Movie) -> Bool {
+  if not window.supports("VideoEncoder") or not window.supports("VideoFrame") { return false }
+  answer = await VideoEncoder.is_config_supported(settings_for(movie)) catch _ { return false }
+  answer.supported == true
+}
+
 pub fn open(movie: Movie) -> Encoder? {
   @chunks = []
   @has_failed = false

@@ -4,10 +4,14 @@ import tasks
 import widgets/toasts
 import ./studio
 import ../movie/camera
+import ../movie/encoder
 import ../movie/movie { Format, Movie }
 
 pub var format = Format.square
 var is_choosing = false
+
+// Whether the browser has said that it can't make the movie on offer.
+pub var is_refused = false
 
 // The movie that's being made. It has its own copy of the pattern.
 var making: Movie? = none
@@ -28,6 +32,12 @@ task withdraw_when_empty {
   run while @is_choosing and @offered is none
 
   withdraw()
+}
+
+task ask_browser {
+  run while @offered is some(asked)
+
+  @is_refused = not await encoder.can_encode(asked)
 }
 
 pub fn start() {

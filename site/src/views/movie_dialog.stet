@@ -29,9 +29,14 @@ pub view MovieDialog(offered: Movie) {
       </div>
       <Still key={offered.format}/>
       <p role="status">{words.length(offered.timing)}</p>
+      if filming.is_refused {
+        <p class="alert warning" role="alert">
+          "This browser can't make an H.264 movie in this format. You can still save a picture."
+        </p>
+      }
       <footer>
         <button type="button" on.click={filming.withdraw()}>"Close"</button>
-        <button class="primary">"Make movie"</button>
+        <button class="primary" disabled={filming.is_refused}>"Make movie"</button>
       </footer>
     </form>
   </dialog.Dialog>
