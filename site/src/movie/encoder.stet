@@ -18,7 +18,8 @@ const pictures_per_key = 2 * frames_per_second
 // Pictures are large until they're encoded, so no more than this many wait their turn.
 const longest_queue = 4
 
-// What the open encoder has given so far.
+// How the open encoder is getting on.
+var queued = 0
 var chunks = List<EncodedVideoChunk>()
 var has_failed = false
 
@@ -45,12 +46,14 @@ pub fn can_encode(movie: Movie) -> Bool {
 }
 
 pub fn open(movie: Movie) -> Encoder? {
+  @queued = 0
   @chunks = []
   @has_failed = false
   listeners = VideoEncoderInit()
   listeners.on_output(chunk => @chunks.push(chunk))
   listeners.on_error(_ => @has_failed = true)
   browsers = VideoEncoder(listeners) catch _ { return none }
+  browsers.on_dequeue(_ => @queued = browsers.encode_queue_size)
   browsers.configure(settings_for(movie)) catch _ { return none }
   Encoder { browsers, format: movie.format }
 }
@@ -64,10 +67,7 @@ fn microseconds(picture: Int) -> Int { picture * 1_000_000 / frames_per_second }
 
 // `planes` are as yuv.stet makes them. Returns false if the encoder has failed.
 pub fn Encoder.add(self, picture: Size, planes: Uint8Array) -> Bool {
-  while @browsers.encode_queue_size >= longest_queue and not encoder.has_failed {
-    await race(() => _ = await @browsers.next_dequeue(), () => { await until encoder.has_failed })
-  }
-
+  await until encoder.queued < longest_queue or encoder.has_failed
   frame = VideoFrame(
     planes,
     format: :i420,
@@ -85,9 +85,13 @@ pub fn Encoder.add(self, picture: Size, planes: Uint8Array) -> Bool {
     return false
   }
 
-  on_exit(() => frame.close())
-  @browsers.encode(frame, key_frame: picture % pictures_per_key == 0) catch _ { return false }
-  true
+  @browsers.encode(frame, key_frame: picture % pictures_per_key == 0) catch _ {
+    encoder.has_failed = true
+  }
+
+  frame.close()
+  encoder.queued = @browsers.encode_queue_size
+  not encoder.has_failed
 }
 
 // Gives none if the encoder has failed, or has put any picture out of its place.

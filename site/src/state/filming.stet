@@ -1,5 +1,4 @@
 // Offers the ripple as a movie, and saves it.
-import browser
 import tasks
 import widgets/toasts
 import ./studio
@@ -41,6 +40,9 @@ task ask_browser {
 }
 
 pub fn start() {
+  claim studio.pattern == old studio.pattern
+  claim if old @making is none and @making is some(begun) { begun.is_of(studio.pattern, @format) }
+
   if not @is_making { @making = Movie.of(studio.pattern, @format) }
   withdraw()
 }
@@ -53,15 +55,13 @@ task save_movie {
   @percent_done = 0
 
   // Even a panic has to end in a message, and make way for the next movie.
-  filmed = await tasks.isolated(
-    () => await camera.film(chosen, percent => @percent_done = percent)
+  is_saved = await tasks.isolated(
+    () => await camera.save(chosen, percent => @percent_done = percent)
   ) catch _ {
-    none
+    false
   }
 
-  if filmed is some(bytes) {
-    Files.download(File([Uint8Array(bytes)], "kaleidoscope.mp4", type: "video/mp4"))
-  } else {
+  if not is_saved {
     // The person may be in another tab, so this stays until it's dismissed.
     toasts.show("This browser couldn't make the movie. Try it again.", kind: :error, duration: 0s)
   }
