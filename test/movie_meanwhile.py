@@ -29,6 +29,10 @@ async function checkCancel() {
   await pause(0)
   expect(!isMaking() && progress() == undefined, "it goes on after Cancel")
   await start("Tall")
+  click("Save picture")
+  await until(() => files.length)
+  expect(isMaking() && (await files.pop().slice(1, 4).text()) == "PNG", "no picture came meanwhile")
+  click("Clear")
   await expectTwoDrops("after Cancel", "720 by 1280")
   return faults
 }
