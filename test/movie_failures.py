@@ -87,13 +87,15 @@ async function checkFailures() {
     const isRefused = !saved.length && toasts().length == 1 && /couldn't make the movie/.test(toasts())
     if (saved.length == 1 && !toasts().length) await expectDrops(when, saved[0], "190 pictures of 720 by 720", 1)
     else expect(isRefused, `${when}: ${saved.length} files, and "${toasts()}"`)
-    while (toasts().length) {
-      click("Dismiss")
-      await nextPaint()
-    }
   }
 
+  // Each message goes when the next movie starts, and `make` allows none.
   await expectDrops("the next movie", (await make("Square")).file, "190 pictures of 720 by 720", 1)
+  disturbances["the settings are refused"]()
+  await start("Square")
+  await finish()
+  click("Try again")
+  await until(() => document.querySelector("dialog"))
   return faults
 }
 

@@ -53,6 +53,7 @@ task save_movie {
   run while @making is some(chosen)
 
   @percent_done = 0
+  report_failure.stop()
 
   // Even a panic has to end in a message, and make way for the next movie.
   is_saved = await tasks.isolated(
@@ -61,10 +62,14 @@ task save_movie {
     false
   }
 
-  if not is_saved {
-    // The person may be in another tab, so this stays until it's dismissed.
-    toasts.show("This browser couldn't make the movie. Try it again.", kind: :error, duration: 0s)
-  }
-
+  if not is_saved { report_failure() }
   @making = none
+}
+
+// The person may be in another tab, so this stays until it's answered or the next movie starts.
+action report_failure() {
+  restart if running
+
+  notice = "This browser couldn't make the movie."
+  if await toasts.show_with_button(notice, "Try again", kind: :error, duration: 0s) { offer() }
 }
