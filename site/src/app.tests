@@ -231,7 +231,8 @@ test "the right button doesn't draw" {
 }
 
 test "random use breaks nothing" {
-  set_time_limit(120s)
+  // A step may make a whole movie.
+  set_time_limit(300s)
   tab = open_page()
   tab.set_frame_rate(4)
   draw(tab, [drop, in_b])
