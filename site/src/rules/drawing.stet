@@ -64,6 +64,34 @@ pub fn Drawing.add(edit self, mark: Mark) -> ignorable Bool {
   true
 }
 
+pub fn Drawing.has_ink(self, ink: Ink) -> Bool { @marks.any(mark => mark.pen.ink == ink) }
+
+// What's left when an ink is erased. Each erased mark takes with it the wait for the next.
+pub fn Drawing.without(self, ink: Ink) -> Drawing {
+  var left = List<Mark>(), saved = 0
+  for i, mark in @marks {
+    if follows(@marks, i, ink) { saved += mark.frame - @marks[i - 1].frame }
+    if mark.pen.ink == ink { continue }
+    left.push(Mark { ..mark, frame: mark.frame - saved, touch: touch_without(@marks, i, ink) })
+  }
+
+  Drawing { marks: left }
+}
+
+fn follows(marks: [Mark], index: Int, ink: Ink) -> Bool {
+  index > 0 and marks[index - 1].pen.ink == ink
+}
+
+// The ink can change in the middle of a stroke, so erasing may cut one into pieces.
+fn touch_without(marks: [Mark], index: Int, ink: Ink) -> Touch {
+  // A piece starts afresh, or a line would join it to whatever now comes before.
+  if follows(marks, index, ink) { return :down }
+
+  // Its last two marks alone would look like a tap, and swell into a drop.
+  is_stub = follows(marks, index - 1, ink) and marks[index - 1].touch != :down
+  if is_stub and marks[index].touch == :up { :move } else { marks[index].touch }
+}
+
 // How many of the marks a copy shows at `frame`, if it runs `delay` frames late.
 pub fn Drawing.count_shown(self, frame: Int, delay: Size) -> Size {
   claim result <= @marks.size
