@@ -147,6 +147,8 @@ dialog.movie {
 }
 
 dl.shortcuts {
+  columns: 2;
+  column-gap: 2rem;
   font-size: 0.8125rem;
 }
 
@@ -158,7 +160,7 @@ dl.shortcuts {
 }
 
 /* The controls are packed closer wherever they'd otherwise have to scroll. */
-@media (width < 44rem) or (height < 47rem) {
+@media (width < 44rem) or (height < 48rem) {
   aside {
     gap: 0.9rem;
     padding-block: 0.9rem;

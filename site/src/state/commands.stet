@@ -13,6 +13,7 @@ pub type Action =
   | frame_on
   | undo
   | redo
+  | erase
   | clear
   | surprise
   | save
@@ -29,6 +30,7 @@ pub const all: List<Command<Action>> = [
   Command { id: :frame_on, label: "One frame on", keys: "." },
   Command { id: :undo, label: "Undo", keys: "mod+z" },
   Command { id: :redo, label: "Redo", keys: "mod+shift+z" },
+  Command { id: :erase, label: "Erase this ink", keys: "e" },
   Command { id: :clear, label: "Clear", keys: "c" },
   Command { id: :surprise, label: "Surprise me", keys: "n" },
   Command { id: :save, label: "Save picture", keys: "s" },
@@ -59,6 +61,7 @@ pub fn run(wanted: Action) {
     :frame_on => playback.seek(playback.frame + 1)
     :undo => studio.step_back()
     :redo => studio.step_forward()
+    :erase => studio.erase_ink()
     :clear => studio.clear()
     :surprise => studio.surprise()
     :save => if not studio.pattern.drawing.is_empty() { saving.save_picture() }

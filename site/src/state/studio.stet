@@ -37,6 +37,7 @@ pub live shows_sample = @pattern.drawing == @sample
 
 pub live can_undo = @history.can_undo()
 pub live can_redo = @history.can_redo()
+pub live can_erase = not @shows_sample and @pattern.drawing.has_ink(@pen.ink)
 
 pub fn work() -> Work { Work { pattern: @pattern, is_drawn_on: @is_drawn_on } }
 
@@ -121,6 +122,14 @@ pub fn surprise() {
 pub fn clear() {
   if @pattern.drawing.is_empty() { return }
   replace_with(Work { pattern: Pattern { ..@pattern, drawing: Drawing() } })
+}
+
+pub fn erase_ink() {
+  if not @can_erase { return }
+  if @pattern.drawing.marks.all(mark => mark.pen.ink == @pen.ink) { return clear() }
+  begin_step()
+  @pattern.drawing = @pattern.drawing.without(@pen.ink)
+  playback.skip_to_end()
 }
 
 // Starts something that Undo takes back as a whole. That ends any stroke that's being drawn.

@@ -14,6 +14,7 @@ pub view Help() {
       "A copy arrives by its quickest route, and there are 60 frames to a second. "
       "Once the slowest has caught up, the shapes are perfectly symmetrical."
     </p>
+    <p>"Erase this ink takes out all that you drew in the chosen ink, and the time it took."</p>
     <p>"Save picture keeps the finished pattern, and Save movie keeps the whole ripple."</p>
     <shortcuts.Sheet class="wide-only" commands={commands.all}/>
     <footer><button class="primary" on.click={commands.close_help()}>"Got it"</button></footer>

@@ -1,3 +1,4 @@
+import icons { Icon }
 import ../rules/drawing { Brush, Ink }
 import ../state/studio
 
@@ -33,5 +34,8 @@ pub view PenPicker() {
         />
       }
     </div>
+    <button class="small" disabled={not studio.can_erase} on.click={studio.erase_ink()}>
+      <Icon name={icons.eraser}/>"Erase this ink"
+    </button>
   </section>
 }

@@ -1,0 +1,179 @@
+import test_tabs { BrowserTab, css, open_tab, role, wait }
+import ../helpers { Spot, color_at, draw, has_ink, open_page }
+import ../model { Model }
+import ../pattern { Pattern }
+import ../pattern_code
+import ../rules/drawing { Drawing, Frame, Ink, Mark, Pen, Touch }
+import ../rules/mirror { Glass, Glazing }
+
+with test_tabs
+
+// Each is 40 pixels from the middle.
+table Place | x: Int | y: Int {
+  left      | -40    | 0
+  above     | 0      | -40
+  right     | 40     | 0
+  below     | 0      | 40
+}
+
+fn Place.spot(self) -> Spot { (F64(@x), F64(@y)) }
+
+const slow_a = Glazing { a: Glass { delay: 20 } }
+
+fn drops(placed: [(Ink, Place, Frame)]) -> Pattern {
+  var drawing = Drawing()
+  for (ink, place, frame) in placed {
+    for touch in [Touch.down, Touch.up] {
+      pen = Pen { ink, brush: :bold }
+      expect drawing.add(Mark { x: 5 * place.x, y: 5 * place.y, frame, touch, pen })
+    }
+  }
+
+  Pattern { shape: :square, glazing: slow_a, drawing }
+}
+
+fn four_drops() -> Pattern {
+  drops([(:rose, :left, 0), (:gold, :above, 40), (:rose, :right, 100), (:sky, :below, 130)])
+}
+
+// Opens the page as if the person had drawn this pattern on an earlier visit.
+fn open_with(pattern: Pattern) -> BrowserTab {
+  tab = open_tab("/")
+  tab.store(:local, "kaleidoscope", pattern_code.encode(pattern))
+  tab.reload()
+  tab.set_frame_rate(20)
+  tab
+}
+
+fn remembered(tab: BrowserTab) -> Pattern {
+  pattern_code.decode(tab.stored(:local, "kaleidoscope") else "") else panic("it's stored")
+}
+
+fn copied_link(tab: BrowserTab) -> Text {
+  tab.click("Copy link")
+  tab.copied() else panic("nothing was copied")
+}
+
+fn erase(tab: BrowserTab, ink: Ink) {
+  tab.click(ink.label)
+  tab.click("Erase this ink")
+}
+
+fn copies_of(place: Place) -> List<Spot> {
+  Model(:square, slow_a, 200.0).multiplied([place.spot()], 960.0, 800.0)
+}
+
+// Every cell has a drop at each of these places, and none at the others.
+fn expect_drops(tab: BrowserTab, places: [Place]) {
+  for place in Place.all {
+    copies = copies_of(place)
+    expect copies.size >= 35
+    expect copies.filter(spot => has_ink(tab, spot) != places.has(place)) == []
+  }
+}
+
+test "an erased ink goes from every cell, and so does its time" {
+  set_time_limit(120s)
+  tab = open_with(four_drops())
+  tab.click("Fine")
+  tab.type("Frame", "45")
+  expect tab.is_visible("45 / 200")
+  erase(tab, :rose)
+  expect tab.is_visible("130 / 130")
+  expect_drops(tab, [:above, :below])
+  expect remembered(tab) == drops([(:gold, :above, 0), (:sky, :below, 60)])
+  expect tab.is_checked("Rose") and tab.is_checked("Fine") and tab.is_disabled("Erase this ink")
+
+  tab.type("Frame", "59")
+  expect not has_ink(tab, Place.below.spot())
+  tab.type("Frame", "60")
+  expect has_ink(tab, Place.below.spot())
+}
+
+test "erasing is one step for Undo and Redo, and is what a link and a reload have" {
+  set_time_limit(120s)
+  tab = open_with(four_drops())
+  link = copied_link(tab)
+  erased = drops([(:rose, :left, 0), (:rose, :right, 40), (:sky, :below, 70)])
+  tab.click("Gold")
+  tab.press("e")
+  expect tab.is_visible("140 / 140")
+  expect pattern_code.decode(copied_link(tab).cut('#').1 else "") == erased
+
+  tab.click("Undo")
+  expect copied_link(tab) == link and tab.is_visible("200 / 200") and tab.is_disabled("Undo")
+  expect_drops(tab, Place.all)
+  tab.click("Redo")
+  expect remembered(tab) == erased and not tab.is_visible("Last drawing")
+  tab.reload()
+  tab.press_in("Frame", "end")
+  expect tab.is_visible("140 / 140")
+  expect_drops(tab, [:left, :right, :below])
+}
+
+test "keys still work when the button has made itself unavailable" {
+  tab = open_with(four_drops())
+  erase(tab, :sky)
+  tab.press("ctrl+z")
+  expect remembered(tab) == four_drops()
+}
+
+test "copies that are only tinted like the erased ink stay" {
+  tab = open_with(four_drops())
+  tab.type("Tint of mirror A", "90")
+  tab.press_in("Frame", "end")
+  (gold, beyond_a) = (color_at(tab, Place.above.spot()), [(-104.0, 0.0), (-184.0, 0.0)])
+  expect beyond_a.all(spot => color_at(tab, spot) == gold)
+  erase(tab, :gold)
+  expect beyond_a.all(spot => color_at(tab, spot) == gold)
+  expect_drops(tab, [:left, :right, :below])
+  expect tab.value("Tint of mirror A") == "90"
+}
+
+test "an ink that the drawing lacks can't be erased" {
+  tab = open_with(four_drops())
+  tab.type("Frame", "45")
+  tab.click("Leaf")
+  tab.press("e")
+  expect tab.is_disabled("Erase this ink") and tab.is_disabled("Undo")
+  expect remembered(tab) == four_drops() and tab.is_visible("45 / 200")
+}
+
+test "no ink of the opening sample can be erased" {
+  tab = open_tab("/")
+  for ink in Ink.all {
+    tab.click(ink.label)
+    tab.press("e")
+    expect tab.is_disabled("Erase this ink") and tab.is_disabled("Undo")
+    expect tab.has_text(css(".caption"), "Your turn")
+  }
+}
+
+test "erasing makes room for a pen that has run dry" {
+  set_time_limit(120s)
+  var full = Pattern { shape: :square }
+  for i in 0..12_000 {
+    touch: Touch = if i % 100 == 0 { :down } else if i % 100 == 99 { :up } else { :move }
+    pen = Pen { ink: if i / 100 % 4 == 1 { :rose } else { :sky } }
+    expect full.drawing.add(Mark { x: i % 2 * 20, y: -150, frame: i, touch, pen })
+  }
+
+  tab = open_with(full)
+  expect tab.has_text(css(".caption"), "run dry")
+  erase(tab, :rose)
+  left = remembered(tab).drawing
+  expect left.marks.size == 9000 and left.last_frame() == 8999 and tab.count(css(".caption p")) == 0
+  draw(tab, [Place.below.spot()])
+  wait(100ms)
+  expect remembered(tab).drawing.marks.size == 9002 and has_ink(tab, Place.below.spot())
+}
+
+test "the help tells of erasing, and still fits the window" {
+  tab = open_page()
+  tab.press("?")
+  expect tab.has_text(css("dialog p", showing: "Erase this ink"), "chosen ink")
+  expect tab.has_text(css("dl.shortcuts"), "Erase this ink")
+  (whole, title) = (tab.bounding_box(role(:dialog)), tab.bounding_box(css("dialog h2")))
+  buttons = tab.bounding_box(css("dialog footer"))
+  expect whole.y < title.y and buttons.y + buttons.height < whole.y + whole.height
+}
