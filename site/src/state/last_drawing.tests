@@ -70,6 +70,51 @@ test "a surprise that nobody drew on isn't kept" {
   expect not is_offered(tab)
 }
 
+test "erasing the only ink keeps the drawing, as Clear does" {
+  tab = open_page()
+  draw(tab, line)
+  draw(tab, line.map(spot => (spot.0, 0.0)))
+  drawn = remembered(tab)
+  tab.click("Erase this ink")
+  expect not has_ink(tab, line[1]) and not has_ink(tab, (line[1].0, 0.0))
+  expect tab.is_disabled("Clear") and brought_back(tab) == drawn
+  wait(500ms)
+  expect has_ink(tab, line[1]) and has_ink(tab, (line[1].0, 0.0))
+}
+
+fn erase_first_ink(tab: BrowserTab, pattern: Pattern) {
+  tab.click(pattern.drawing.marks[0].pen.ink.label)
+  tab.click("Erase this ink")
+}
+
+test "erasing from a surprise or a link doesn't count as drawing on it, even after a reload" {
+  set_time_limit(120s)
+  tab = open_still()
+  draw(tab, line)
+  drawn = remembered(tab)
+  is_link = each(false, true)
+  if is_link { tab.visit(link_to(doodle.surprise(1))) } else { tab.click("Surprise me") }
+  whole = if is_link { doodle.surprise(1) } else { remembered(tab) }
+  erase_first_ink(tab, whole)
+  expect 0 < remembered(tab).drawing.marks.size < whole.drawing.marks.size
+  if each(false, true) { reload(tab) }
+  tab.click("Surprise me")
+  expect brought_back(tab) == drawn
+}
+
+test "erasing one ink of several leaves the last drawing alone, and what's left is still drawn on" {
+  tab = open_still()
+  draw(tab, line)
+  first = remembered(tab)
+  tab.click("Clear")
+  draw(tab, line.reversed())
+  tab.click("Rose")
+  draw(tab, [drop])
+  tab.click("Erase this ink")
+  left = remembered(tab)
+  expect brought_back(tab) == first and brought_back(tab) == left
+}
+
 // A pattern, whether the person drew on it, and whether it came by replacing another.
 data Seen { pattern: Pattern, is_drawn_on: Bool = false, is_replacement: Bool = false }
 
@@ -111,12 +156,13 @@ fn Expected.open(edit self, link: Pattern) {
   @link = link
 }
 
-type Step = stroke | tint | clear | surprise | link | reload | undo | redo | last_drawing
+type Step = stroke | tint | erase | clear | surprise | link | reload | undo | redo | last_drawing
 
 // `count` differs from step to step, so that each makes a pattern of its own.
 fn take_step(tab: BrowserTab, step: Step, count: Int, edit expected: Expected) {
   match step {
     :stroke => {
+      tab.click(if count % 2 == 0 { "Gold" } else { "Rose" })
       draw(tab, [(F64(count), -20.0)])
       expected.step(Seen { pattern: remembered(tab), is_drawn_on: true })
     }
@@ -124,6 +170,17 @@ fn take_step(tab: BrowserTab, step: Step, count: Int, edit expected: Expected) {
       if expected.showing.pattern.glazing.a.tint == -90 { return }
       tab.press_in("Tint of mirror A", "home")
       expected.step(Seen { pattern: remembered(tab), is_drawn_on: expected.showing.is_drawn_on })
+    }
+    :erase => {
+      Seen { pattern: before, is_drawn_on, .. } = copy expected.showing
+      if before.drawing.is_empty() or before.drawing == doodle.sample(before.shape) { return }
+      erase_first_ink(tab, before)
+      is_cleared = before.drawing.marks.all(it => it.pen.ink == before.drawing.marks[0].pen.ink)
+      expected.step(Seen {
+        pattern: remembered(tab),
+        is_drawn_on: is_drawn_on and not is_cleared,
+        is_replacement: is_cleared,
+      })
     }
     :clear => if tab.is_enabled("Clear") {
       tab.click("Clear")
@@ -182,13 +239,13 @@ fn open_still(address: Str = "/") -> BrowserTab {
 
 test "whatever is done, the last pattern that was drawn on and replaced is the one that's kept" {
   set_time_limit(120s)
-  var rng = random.new(each(0..4))
+  var rng = random.new(each(0..5))
   tab = open_still()
   tab.click("Square")
   reload(tab)
   first = Seen { pattern: remembered(tab) }
   var expected = Expected { showing: first, remembered: first }
-  likelier: List<Step> = [:stroke, :stroke, :undo, :undo, :redo, :last_drawing]
+  likelier: List<Step> = [:stroke, :stroke, :erase, :undo, :undo, :redo, :last_drawing]
   drawn = List.filled_by(40, _ => rng.sample(likelier + Step.all, 1)[0])
   for count, step in drawn + [:reload, :last_drawing] {
     take_step(tab, step, count, edit expected)
