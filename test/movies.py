@@ -102,7 +102,7 @@ async function expectDrops(when, file, shape, speed, pictures = [0, 19, 20, 39, 
 SLOW_SQUARE = [1, 100, 20, 0, 0, 0, 0, 0, 0, 0]
 DOWN, MOVE, UP = range(3)
 FINE, MEDIUM, BOLD = range(3)
-GOLD = 2
+ROSE, GOLD, SKY = 0, 2, 5
 
 
 def link(kaleidoscope, marks):

@@ -1,5 +1,5 @@
 import test_tabs { BrowserTab, css, open_tab, role, wait }
-import ../helpers { Spot, color_at, draw, has_ink, open_page }
+import ../helpers { Spot, color_at, draw, finger_down, finger_move, has_ink, open_page }
 import ../model { Model }
 import ../pattern { Pattern }
 import ../pattern_code
@@ -55,7 +55,7 @@ fn copied_link(tab: BrowserTab) -> Text {
 }
 
 fn erase(tab: BrowserTab, ink: Ink) {
-  tab.click(ink.label)
+  tab.click(role(:radio, ink.label))
   tab.click("Erase this ink")
 }
 
@@ -111,6 +111,13 @@ test "erasing is one step for Undo and Redo, and is what a link and a reload hav
   expect_drops(tab, [:left, :right, :below])
 }
 
+test "erasing the last ink leaves the others' frames, and ends the ripple sooner" {
+  tab = open_with(four_drops())
+  erase(tab, :sky)
+  expect remembered(tab) == drops([(:rose, :left, 0), (:gold, :above, 40), (:rose, :right, 100)])
+  expect tab.is_visible("170 / 170")
+}
+
 test "keys still work when the button has made itself unavailable" {
   tab = open_with(four_drops())
   erase(tab, :sky)
@@ -147,6 +154,51 @@ test "no ink of the opening sample can be erased" {
     expect tab.is_disabled("Erase this ink") and tab.is_disabled("Undo")
     expect tab.has_text(css(".caption"), "Your turn")
   }
+}
+
+test "erasing in the middle of a stroke ends it, and Undo brings that back too" {
+  tab = open_with(drops([(:sky, :below, 0)]))
+  finger_down(tab, Place.left.spot(), 1)
+  finger_move(tab, Place.right.spot(), 1)
+  tab.press("e")
+  finger_move(tab, Place.above.spot(), 1)
+  tab.finger_up()
+  expect remembered(tab) == drops([(:sky, :below, 0)])
+  tab.click("Undo")
+
+  // A test's finger gets there in eight moves.
+  moves = List.filled_by(8, i => (50 * i - 150, Touch.move))
+  expect remembered(tab).drawing.marks[2..].map(mark => (Int(mark.x), mark.touch))
+    == [(-200, Touch.down)] + moves + [(200, Touch.up)]
+}
+
+fn slide_across(tab: BrowserTab, xs: [F64]) {
+  for x in xs {
+    wait(50ms)
+    finger_move(tab, (x, -40.0), 1)
+  }
+}
+
+test "when the ink changed during a stroke, erasing draws no line across a gap" {
+  set_time_limit(120s)
+  tab = open_with(drops([(:sky, :below, 0)]))
+  tab.click("Bold")
+  tab.click("Rose")
+  finger_down(tab, (-60.0, -40.0), 1)
+  slide_across(tab, [-50.0, -40.0, -30.0])
+  tab.press_in(role(:radio, "Rose"), "right")
+  slide_across(tab, [-20.0, -10.0, 0.0, 10.0, 20.0])
+  tab.press_in(role(:radio, "Ember"), "left")
+  slide_across(tab, [30.0, 40.0, 50.0, 60.0])
+  tab.finger_up()
+
+  ink = each(Ink.rose, Ink.ember)
+  erase(tab, ink)
+  along = [-45.0, 0.0, 45.0].map(x => has_ink(tab, (x, -40.0)))
+  expect along == if ink == :rose { [false, true, false] } else { [true, false, true] }
+
+  // Nor is what's left joined to the drop before it.
+  expect List.filled_by(80, i => (F64(i) - 60.0, 0.0)).all(spot => not has_ink(tab, spot))
 }
 
 test "erasing makes room for a pen that has run dry" {

@@ -51,6 +51,18 @@ test "a picture saved mid-ripple has every copy, and no guides" {
   expect has_changed
 }
 
+test "a picture has nothing of an ink that was erased" {
+  set_time_limit(120s)
+  tab = open_page()
+  draw(tab, [drop])
+  before = saved(tab)
+  tab.click("Rose")
+  draw(tab, [(-30.0, 20.0), drop])
+  tab.click("Erase this ink")
+  is_same = saved(tab) == before
+  expect is_same
+}
+
 // The picture is the stage of 960 by 800, two and a half times as large.
 fn has_ink(picture: Picture, spot: Spot) -> Bool {
   x = ((480.0 + spot.0) * 2.5).to_int_clamped()
