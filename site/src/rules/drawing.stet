@@ -68,15 +68,61 @@ pub fn Drawing.has_ink(self, ink: Ink) -> Bool { @marks.any(mark => mark.pen.ink
 
 // What's left when an ink is erased. Each erased mark takes with it the wait for the next.
 pub fn Drawing.without(self, ink: Ink) -> Drawing {
-  var left = List<Mark>(), saved = 0
+  // The other inks' marks are all that's left, in their places and in their order.
+  claim every mark in result.marks { mark.pen.ink != ink }
+  claim result.marks.map(look) == @marks.filter(mark => mark.pen.ink != ink).map(look)
+
+  // The first starts when the drawing did, and each is followed by the same wait as before. So the
+  // one after a gap takes the frame that the gap began with.
+  claim if not result.is_empty() { result.marks[0].frame == @marks[0].frame }
+  claim every i, mark in @marks {
+    at = count_others(@marks[..i], ink)
+    if mark.pen.ink != ink and at + 1 < result.marks.size {
+      result.marks[at + 1].frame == result.marks[at].frame + wait_after(@marks, i)
+    }
+  }
+
+  // Erasing never makes the drawing take longer.
+  claim result.last_frame() <= @last_frame()
+
+  // No line crosses a gap, and none is broken anywhere else.
+  claim every i, mark in @marks {
+    if mark.pen.ink != ink {
+      (result.marks[count_others(@marks[..i], ink)].touch == :down)
+        == (mark.touch == :down or (i > 0 and @marks[i - 1].pen.ink == ink))
+    }
+  }
+
+  var left = List<Mark>(), frame = @marks.first()?.frame else 0
   for i, mark in @marks {
-    if follows(@marks, i, ink) { saved += mark.frame - @marks[i - 1].frame }
+    invariant left.size == count_others(@marks[..i], ink)
+    invariant frame <= (@marks.get(i)?.frame else @last_frame())
+    invariant every it in left { it.frame <= frame }
+    invariant if not @is_empty() { (left.first()?.frame else frame) == @marks[0].frame }
+    invariant every j in 0..i {
+      at = count_others(@marks[..j], ink)
+      if @marks[j].pen.ink != ink {
+        at < left.size
+          and left[at].touch == touch_without(@marks, j, ink)
+          and (left.get(at + 1)?.frame else frame) == left[at].frame + wait_after(@marks, j)
+      }
+    }
+
     if mark.pen.ink == ink { continue }
-    left.push(Mark { ..mark, frame: mark.frame - saved, touch: touch_without(@marks, i, ink) })
+    left.push(Mark { ..mark, frame, touch: touch_without(@marks, i, ink) })
+    if @marks.get(i + 1) is some(next) { frame += next.frame - mark.frame }
   }
 
   Drawing { marks: left }
 }
+
+spec fn wait_after(marks: [Mark], index: Int) -> Int {
+  if 0 <= index < marks.size - 1 { marks[index + 1].frame - marks[index].frame } else { 0 }
+}
+
+spec fn look(mark: Mark) -> (Int, Int, Pen) { (mark.x, mark.y, mark.pen) }
+
+spec fn count_others(marks: [Mark], ink: Ink) -> Int { marks.count(mark => mark.pen.ink != ink) }
 
 fn follows(marks: [Mark], index: Int, ink: Ink) -> Bool {
   index > 0 and marks[index - 1].pen.ink == ink
