@@ -70,7 +70,7 @@ pub fn Drawing.has_ink(self, ink: Ink) -> Bool { @marks.any(mark => mark.pen.ink
 pub fn Drawing.without(self, ink: Ink) -> Drawing {
   // The other inks' marks are all that's left, in their places and in their order.
   claim every mark in result.marks { mark.pen.ink != ink }
-  claim result.marks.map(look) == @marks.filter(mark => mark.pen.ink != ink).map(look)
+  claim result.looks_without(ink) == @looks_without(ink)
 
   // The first starts when the drawing did, and each is followed by the same wait as before. So the
   // one after a gap takes the frame that the gap began with.
@@ -118,6 +118,11 @@ pub fn Drawing.without(self, ink: Ink) -> Drawing {
 
 spec fn wait_after(marks: [Mark], index: Int) -> Int {
   if 0 <= index < marks.size - 1 { marks[index + 1].frame - marks[index].frame } else { 0 }
+}
+
+// All that erasing an ink mustn't change.
+pub spec fn Drawing.looks_without(self, ink: Ink) -> [(Int, Int, Pen)] {
+  @marks.filter(mark => mark.pen.ink != ink).map(look)
 }
 
 spec fn look(mark: Mark) -> (Int, Int, Pen) { (mark.x, mark.y, mark.pen) }

@@ -120,11 +120,18 @@ pub fn surprise() {
 }
 
 pub fn clear() {
+  claim @pen == old @pen and @pattern == Pattern { ..old @pattern, drawing: @pattern.drawing }
+  claim @pattern.drawing.is_empty()
+
   if @pattern.drawing.is_empty() { return }
   replace_with(Work { pattern: Pattern { ..@pattern, drawing: Drawing() } })
 }
 
 pub fn erase_ink() {
+  claim @pen == old @pen and @pattern == Pattern { ..old @pattern, drawing: @pattern.drawing }
+  claim old @shows_sample or every mark in @pattern.drawing.marks { mark.pen.ink != @pen.ink }
+  claim @pattern.drawing.looks_without(@pen.ink) == (old @pattern).drawing.looks_without(@pen.ink)
+
   if not @can_erase { return }
   if @pattern.drawing.marks.all(mark => mark.pen.ink == @pen.ink) { return clear() }
   begin_step()
@@ -134,6 +141,9 @@ pub fn erase_ink() {
 
 // Starts something that Undo takes back as a whole. That ends any stroke that's being drawn.
 pub fn begin_step() {
+  claim @pen == old @pen and @pattern == Pattern { ..old @pattern, drawing: @pattern.drawing }
+  claim @pattern.drawing.looks_without(@pen.ink) == (old @pattern).drawing.looks_without(@pen.ink)
+
   end_step()
   @history.record(version())
 }
