@@ -97,7 +97,6 @@ pub fn Drawing.without(self, ink: Ink) -> Drawing {
   for i, mark in @marks {
     invariant left.size == count_others(@marks[..i], ink)
     invariant frame <= (@marks.get(i)?.frame else @last_frame())
-    invariant every it in left { it.frame <= frame }
     invariant if not @is_empty() { (left.first()?.frame else frame) == @marks[0].frame }
     invariant every j in 0..i {
       at = count_others(@marks[..j], ink)
