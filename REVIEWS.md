@@ -34,7 +34,7 @@ These may be deliberate, but each could cost a user something.
 ### What else was tried, and held
 
 - The delays of 6,291 cells, in 40 settings of the triangle and the square in four windows, matched a separate search. No cell was missing or doubled.
-- Fourteen random runs of 70 steps drew, erased, undid, changed the mirrors and reloaded. All 64 erasures matched a separate model of the ticket's timing, and Undo and Redo were exact. Each run's last picture was compared with its own link's, in a new browser.
+- Fourteen random runs of 70 steps drew, erased, undid, changed the mirrors and reloaded. All 62 erasures matched a separate model of the ticket's timing, and Undo and Redo were exact. Each run's last picture matched its own link's in a new browser, but for 2 of 20,757 sampled pixels in one run.
 - Erasing all seven inks from a dry pen's 12,000 marks, and undoing them all.
 - Movies after erasing, in all three formats, after a canceled one, and from a link with the farthest marks and the last possible frame.
 - Keys behind a dialog, with Ctrl, Alt or Meta held, with the controls hidden, and after a button made itself unavailable.
