@@ -5,20 +5,11 @@ import ../helpers { Spot, draw, drop, has_ink, open_page }
 import ../pattern { Pattern }
 import ../pattern_code
 import ../rules/drawing { Mark, Pen }
+import ./visits { brought_back, link_to, open_still, reload, remembered }
 
 with test_tabs
 
 const line: List<Spot> = [(-40.0, 30.0), (-30.0, 30.0), (-20.0, 30.0)]
-
-fn reload(tab: BrowserTab) {
-  tab.reload()
-  tab.set_frame_rate(20)
-  wait(100ms)
-}
-
-fn remembered(tab: BrowserTab) -> Pattern {
-  pattern_code.decode(tab.stored(:local, "kaleidoscope") else "") else panic("it's stored")
-}
 
 fn is_offered(tab: BrowserTab) -> Bool { tab.is_visible("Last drawing") }
 
@@ -226,17 +217,6 @@ fn take_step(tab: BrowserTab, step: Step, count: Int, edit expected: Expected) {
   }
 }
 
-fn link_to(pattern: Pattern) -> Text { "/#{pattern_code.encode(pattern)}" }
-
-// Nothing plays in this tab, so it's quick to test.
-fn open_still(address: Str = "/") -> BrowserTab {
-  tab = open_blank_tab()
-  tab.set_reduced_motion(true)
-  tab.resize(720, 400)
-  tab.visit(address)
-  tab
-}
-
 test "whatever is done, the last pattern that was drawn on and replaced is the one that's kept" {
   set_time_limit(120s)
   var rng = random.new(each(0..5))
@@ -267,12 +247,6 @@ fn replace_by(tab: BrowserTab, way: Replacing) {
       tab.type("Size", "150")
     }
   }
-}
-
-fn brought_back(tab: BrowserTab) -> Pattern {
-  reload(tab)
-  tab.click("Last drawing")
-  remembered(tab)
 }
 
 test "a pattern that an older page remembered counts as drawn on, unless it's empty" {
