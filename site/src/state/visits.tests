@@ -1,7 +1,9 @@
 // Steps for the tests of what the browser keeps from one visit to the next.
 import test_tabs { BrowserTab, open_blank_tab, wait }
+import ../helpers { draw }
 import ../pattern { Pattern }
 import ../pattern_code
+import ../rules/drawing { Ink }
 
 // Nothing plays in this tab, so it's quick to test.
 pub fn open_still(address: Str = "/") -> BrowserTab {
@@ -28,4 +30,29 @@ pub fn brought_back(tab: BrowserTab) -> Pattern {
   reload(tab)
   tab.click("Last drawing")
   remembered(tab)
+}
+
+pub fn showing(tab: BrowserTab) -> Pattern {
+  tab.click("Copy link")
+  link = tab.copied() else panic("nothing was copied")
+  pattern_code.decode(link.cut('#').1 else "") else panic("a link has a pattern")
+}
+
+// What Last drawing would bring back after a reload.
+pub fn stored_last(tab: BrowserTab) -> Pattern? {
+  pattern_code.decode(try tab.stored(:local, "kaleidoscope.last"))
+}
+
+// Gives the pattern that's remembered afterward.
+pub fn draw_in(tab: BrowserTab, ink: Ink) -> Pattern {
+  tab.click(ink.label)
+  draw(tab, [(-20.0, 10.0), (20.0, 10.0)])
+  remembered(tab)
+}
+
+// Draws a Leaf line, clears it and draws a Violet one, so Violet is remembered and Leaf is kept.
+pub fn draw_two(tab: BrowserTab) -> (Pattern, Pattern) {
+  leaf = draw_in(tab, :leaf)
+  tab.click("Clear")
+  (leaf, draw_in(tab, :violet))
 }

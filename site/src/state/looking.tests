@@ -1,0 +1,87 @@
+// Looking at links, and at the drawings that the browser has, loses none of them.
+import ../doodle
+import ./visits {
+  brought_back, draw_in, draw_two, link_to, open_still, reload, remembered, showing, stored_last,
+}
+import test_tabs
+
+with test_tabs
+
+test "coming back to a link by Redo is still only looking at it" {
+  set_time_limit(120s)
+  tab = open_still()
+  (leaf, violet) = draw_two(tab)
+  tab.visit(link_to(doodle.surprise(1)))
+  tab.click("Undo")
+  tab.click("Redo")
+  expect showing(tab) == doodle.surprise(1) and not tab.is_visible("Bring it back")
+  tab.visit("/")
+  expect showing(tab) == violet and brought_back(tab) == leaf
+}
+
+test "the first change to a link that has come back keeps the remembered drawing, and offers it" {
+  set_time_limit(120s)
+  tab = open_still()
+  (_, violet) = draw_two(tab)
+  tab.visit(link_to(doodle.surprise(1)))
+  tab.click("Undo")
+  tab.click("Redo")
+  with_sky = draw_in(tab, :sky)
+  expect with_sky.drawing.without(:sky).marks.size
+    == doodle.surprise(1).drawing.without(:sky).marks.size
+  expect tab.count("Bring it back") == 1
+  tab.visit("/")
+  expect showing(tab) == with_sky and brought_back(tab) == violet
+}
+
+test "Last drawing and then Undo, on a link, loses neither drawing" {
+  set_time_limit(120s)
+  tab = open_still()
+  (leaf, violet) = draw_two(tab)
+  tab.visit(link_to(doodle.surprise(1)))
+  tab.click("Last drawing")
+  expect showing(tab) == leaf
+  tab.click("Undo")
+  expect showing(tab) == doodle.surprise(1)
+  tab.visit("/")
+  expect showing(tab) == leaf and brought_back(tab) == violet
+}
+
+test "opening two links and undoing both loses neither drawing" {
+  set_time_limit(120s)
+  tab = open_still()
+  (leaf, violet) = draw_two(tab)
+  tab.visit(link_to(doodle.surprise(1)))
+  tab.visit(link_to(doodle.surprise(2)))
+  tab.click("Undo")
+  tab.click("Undo")
+  expect showing(tab) == violet
+  tab.visit("/")
+  expect showing(tab) == violet and brought_back(tab) == leaf
+}
+
+test "a reload shows the link that Undo or Redo came back to" {
+  set_time_limit(120s)
+  tab = open_still()
+  tab.visit(link_to(doodle.surprise(1)))
+  if each(true, false) {
+    tab.visit(link_to(doodle.surprise(2)))
+    tab.click("Undo")
+  } else {
+    tab.click("Undo")
+    tab.click("Redo")
+  }
+
+  reload(tab)
+  expect showing(tab) == doodle.surprise(1)
+}
+
+test "undoing a change to a link takes it out of the remembered pattern too" {
+  set_time_limit(120s)
+  tab = open_still()
+  (_, violet) = draw_two(tab)
+  tab.visit(link_to(doodle.surprise(1)))
+  if each(true, false) { _ = draw_in(tab, :sky) } else { tab.click("Clear") }
+  tab.click("Undo")
+  expect remembered(tab) == doodle.surprise(1) and stored_last(tab) == violet
+}
