@@ -106,15 +106,19 @@ test "erasing one ink of several leaves the last drawing alone, and what's left 
   expect brought_back(tab) == first and brought_back(tab) == left
 }
 
-// A pattern, whether the person drew on it, and whether it came by replacing another.
-data Seen { pattern: Pattern, is_drawn_on: Bool = false, is_replacement: Bool = false }
+data Seen {
+  pattern: Pattern,
+  is_drawn_on: Bool = false,
+  // It came by replacing another.
+  is_replacement: Bool = false,
+  // It's a link that has never been changed.
+  is_link: Bool = false,
+}
 
 // What a tab should do, in the README's words. It learns each new pattern from the page.
 type Expected {
   showing: Seen,
   remembered: Seen,
-  // A link that's showing, and hasn't been changed.
-  link: Pattern? = none,
   kept: Pattern? = none,
   undone: List<Seen> = [],
   done: List<Seen> = [],
@@ -125,16 +129,16 @@ fn Expected.keep(edit self, replaced: Seen) {
 }
 
 fn Expected.show(edit self, next: Seen) {
+  before = replace(edit @showing, next)
+  if next.is_link { return }
   is_same = (next.pattern, next.is_drawn_on) == (@remembered.pattern, @remembered.is_drawn_on)
-  if @link is not none and not is_same { @keep(copy @remembered) }
-  @link = none
-  @showing = next
+  if before.is_link and not is_same { @keep(copy @remembered) }
   @remembered = next
 }
 
-fn Expected.step(edit self, next: Seen) {
+fn Expected.step(edit self, next: Seen, is_change: Bool = true) {
   if next.is_replacement { @keep(copy @showing) }
-  @done.push(@showing)
+  @done.push(Seen { ..@showing, is_link: @showing.is_link and not is_change })
   @undone.clear()
   @show(next)
 }
@@ -143,8 +147,7 @@ fn Expected.open(edit self, link: Pattern) {
   if link == @showing.pattern { return }
   @done.push(@showing)
   @undone.clear()
-  @showing = Seen { pattern: link, is_replacement: true }
-  @link = link
+  @showing = Seen { pattern: link, is_replacement: true, is_link: true }
 }
 
 type Step = stroke | tint | erase | clear | surprise | link | reload | undo | redo | last_drawing
@@ -194,7 +197,7 @@ fn take_step(tab: BrowserTab, step: Step, count: Int, edit expected: Expected) {
         kept: before.kept,
       }
 
-      if before.link is some(link) { expected.open(link) }
+      if before.showing.is_link { expected.open(before.showing.pattern) }
     }
     :undo => if expected.done.pop() is some(earlier) {
       tab.click("Undo")
@@ -205,14 +208,14 @@ fn take_step(tab: BrowserTab, step: Step, count: Int, edit expected: Expected) {
     }
     :redo => if expected.undone.pop() is some(later) {
       tab.click("Redo")
-      if later.is_replacement { expected.keep(copy expected.showing) }
+      if later.is_replacement and not later.is_link { expected.keep(copy expected.showing) }
       expected.done.push(expected.showing)
       expected.show(later)
     }
     :last_drawing => if is_offered(tab) {
       tab.click("Last drawing")
       pattern = copy expected.kept else panic("it's offered")
-      expected.step(Seen { pattern, is_drawn_on: true, is_replacement: true })
+      expected.step(Seen { pattern, is_drawn_on: true, is_replacement: true }, is_change: false)
     }
   }
 }

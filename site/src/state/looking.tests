@@ -1,9 +1,11 @@
 // Looking at links, and at the drawings that the browser has, loses none of them.
+import random
 import ../doodle
+import ../pattern { Pattern }
 import ./visits {
   brought_back, draw_in, draw_two, link_to, open_still, reload, remembered, showing, stored_last,
 }
-import test_tabs
+import test_tabs { BrowserTab }
 
 with test_tabs
 
@@ -84,4 +86,34 @@ test "undoing a change to a link takes it out of the remembered pattern too" {
   if each(true, false) { _ = draw_in(tab, :sky) } else { tab.click("Clear") }
   tab.click("Undo")
   expect remembered(tab) == doodle.surprise(1) and stored_last(tab) == violet
+}
+
+type Look = link | undo | redo | last_drawing | reload
+
+test "no run of links, Undo, Redo and Last drawing, in one tab or two, loses either drawing" {
+  set_time_limit(120s)
+  seed = each(0..6)
+  var rng = random.new(seed)
+  first = open_still()
+  (leaf, violet) = draw_two(first)
+  reload(first)
+  var tabs: List<BrowserTab> = [first]
+  if seed % 2 == 1 { tabs.push(open_still()) }
+
+  // A link may be to one of the person's own drawings, or to nothing at all.
+  links = [doodle.surprise(1), doodle.surprise(2), leaf, violet, Pattern {}]
+  likelier: List<Look> = [:link, :undo, :undo, :undo, :redo, :redo, :last_drawing]
+  for _ in 0..40 {
+    tab = rng.sample(tabs, 1)[0]
+    match rng.sample(likelier + Look.all, 1)[0] {
+      :link => tab.visit(link_to(rng.sample(links, 1)[0]))
+      :undo => tab.press("ctrl+z")
+      :redo => tab.press("ctrl+shift+z")
+      :last_drawing => if tab.is_visible("Last drawing") { tab.click("Last drawing") }
+      :reload => tab.reload()
+    }
+
+    (present, last) = (remembered(tab), stored_last(tab))
+    expect (present == violet and last == leaf) or (present == leaf and last == violet)
+  }
 }
