@@ -25,7 +25,7 @@ var has_warned = false
 var own_stored: Work? = none
 
 // A code that the page itself has just put in the address, which isn't a link being opened.
-var code_to_copy: Text? = none
+var own_code: Text? = none
 
 live link_code = code_in(router.url)
 
@@ -71,20 +71,28 @@ task restore {
 task open_link {
   restart on @link_code
 
-  is_for_copying = replace(edit @code_to_copy, none) == @link_code
-  if @link_code.is_empty() or is_for_copying { return }
+  is_own = replace(edit @own_code, none) == @link_code
+  if @link_code.is_empty() or is_own { return }
   shared = pattern_code.decode(@link_code) else {
     toasts.show("That link is damaged or cut short, so its pattern can't be shown.", kind: :error)
     return
   }
 
-  if shared != studio.pattern {
-    @unchanged = shared
-    @own_stored = none
-    studio.look_at(Work { pattern: shared })
-  }
-
+  if shared != studio.pattern { studio.look_at(shared) }
   playback.introduce()
+}
+
+// A link that's only looked at is in the address, and not in storage, however it came to show.
+pub fn leave_unstored(link: Pattern) {
+  @unchanged = link
+  @own_stored = none
+  put_in_address(pattern_code.encode(link))
+}
+
+fn put_in_address(code: Str) {
+  if code == @link_code { return }
+  @own_code = code
+  router.replace("#{code}")
 }
 
 task store_changes {
@@ -128,8 +136,7 @@ action offer_back(overwritten: Work) {
   if overwritten.pattern.drawing.is_empty() { return }
   notice = "This has replaced the pattern that your browser remembered."
   if await toasts.show_with_button(notice, "Bring it back", duration: 0s) {
-    studio.replace_with(overwritten)
-    playback.preview()
+    studio.bring_back(overwritten)
   }
 }
 
@@ -140,8 +147,7 @@ pub action copy_link() {
   if await Clipboard.write("{window.location.href.cut('#').0}#{code}") {
     toasts.show("Link copied. It replays this pattern for whoever opens it.", kind: :success)
   } else {
-    @code_to_copy = code
-    router.replace("#{code}")
+    put_in_address(code)
     toasts.show("This browser wouldn't copy the link, so it's in the address bar.")
   }
 }

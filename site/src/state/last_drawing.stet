@@ -1,7 +1,6 @@
 // The last pattern that the person drew on, and that was then replaced. All tabs share it.
 import widgets/toasts
 import ./keeping
-import ./playback
 import ./studio
 import ../pattern { Pattern, Work }
 import ../pattern_code
@@ -31,8 +30,7 @@ pub fn prefer_stored() {
 
 pub fn bring_back() {
   read_storage()
-  studio.replace_with(Work { pattern: @kept else return, is_drawn_on: true })
-  playback.preview()
+  studio.bring_back(Work { pattern: @kept else return, is_drawn_on: true })
 }
 
 pub fn store() {

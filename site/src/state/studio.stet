@@ -1,6 +1,7 @@
 // The pattern that's being made, and the ways to change it.
 import extra/undo
 import ./hand
+import ./keeping
 import ./last_drawing
 import ./playback
 import ../doodle
@@ -15,12 +16,13 @@ import ../rules/mirror { Delay, Mirror, Tint }
 type Slider = petals | zoom | delay(Mirror) | tint(Mirror)
 
 // What Undo goes back to. Two in a row differ in `replacements` if one took the other's place.
-data Version { work: Work, replacements: Int }
+data Version { work: Work, replacements: Int, is_unchanged_link: Bool = false }
 
 pub var pattern = Pattern { drawing: doodle.sample(:triangle) }
 pub var pen = Pen {}
 var is_drawn_on = false
 var replacements = 0
+var is_unchanged_link = false
 var history = undo.History<Version>.new(max_steps: 200)
 var last_slid: Slider? = none
 var stage_size = (960.0, 800.0)
@@ -41,12 +43,16 @@ pub live can_erase = not @shows_sample and @pattern.drawing.has_ink(@pen.ink)
 
 pub fn work() -> Work { Work { pattern: @pattern, is_drawn_on: @is_drawn_on } }
 
-fn version() -> Version { Version { work: work(), replacements: @replacements } }
+fn version() -> Version {
+  Version { work: work(), replacements: @replacements, is_unchanged_link: @is_unchanged_link }
+}
 
 fn show(shown: Version) {
   @pattern = shown.work.pattern
   @is_drawn_on = shown.work.is_drawn_on
   @replacements = shown.replacements
+  @is_unchanged_link = shown.is_unchanged_link
+  if shown.is_unchanged_link { keeping.leave_unstored(shown.work.pattern) }
 }
 
 pub fn resize(width: F64, height: F64) { @stage_size = (max(width, 1.0), max(height, 1.0)) }
@@ -102,19 +108,29 @@ pub fn begin_with(first: Work) {
   playback.preview()
 }
 
-pub fn replace_with(other: Work) {
+fn replace_with(other: Work) {
   end_step()
   last_drawing.keep(work())
-  look_at(other)
-}
-
-// A link that's only looked at doesn't replace the person's drawing, which is still remembered.
-pub fn look_at(other: Work) {
-  begin_step()
+  @history.record(version())
   show(Version { work: other, replacements: @replacements + 1 })
 }
 
+// Unlike Clear and Surprise me, this isn't a change to a link that's showing.
+pub fn bring_back(earlier: Work) {
+  replace_with(earlier)
+  playback.preview()
+}
+
+// A link that's only looked at doesn't replace the person's drawing, which is still remembered.
+pub fn look_at(link: Pattern) {
+  end_step()
+  @history.record(version())
+  shared = Work { pattern: link }
+  show(Version { work: shared, replacements: @replacements + 1, is_unchanged_link: true })
+}
+
 pub fn surprise() {
+  @is_unchanged_link = false
   replace_with(Work { pattern: doodle.surprise(Random.below(1 << 30)) })
   playback.introduce()
 }
@@ -124,6 +140,7 @@ pub fn clear() {
   claim @pattern.drawing.is_empty()
 
   if @pattern.drawing.is_empty() { return }
+  @is_unchanged_link = false
   replace_with(Work { pattern: Pattern { ..@pattern, drawing: Drawing() } })
 }
 
@@ -139,12 +156,13 @@ pub fn erase_ink() {
   playback.skip_to_end()
 }
 
-// Starts something that Undo takes back as a whole. That ends any stroke that's being drawn.
+// Starts a change that Undo takes back as a whole. That ends any stroke that's being drawn.
 pub fn begin_step() {
   claim @pen == old @pen and @pattern == Pattern { ..old @pattern, drawing: @pattern.drawing }
   claim @pattern.drawing.looks_without(@pen.ink) == (old @pattern).drawing.looks_without(@pen.ink)
 
   end_step()
+  @is_unchanged_link = false
   @history.record(version())
 }
 
@@ -177,7 +195,10 @@ pub fn step_forward() {
   end_step()
   var later = version()
   if not @history.redo(edit later) { return }
-  if later.replacements != @replacements { last_drawing.keep(work()) }
+  if later.replacements != @replacements and not later.is_unchanged_link {
+    last_drawing.keep(work())
+  }
+
   show(later)
   playback.skip_to_end()
 }
