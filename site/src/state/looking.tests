@@ -2,6 +2,7 @@
 import random
 import ../doodle
 import ../pattern { Pattern }
+import ../pattern_code
 import ./visits {
   brought_back, draw_in, draw_two, link_to, open_still, reload, remembered, showing, stored_last,
 }
@@ -86,6 +87,36 @@ test "undoing a change to a link takes it out of the remembered pattern too" {
   if each(true, false) { _ = draw_in(tab, :sky) } else { tab.click("Clear") }
   tab.click("Undo")
   expect remembered(tab) == doodle.surprise(1) and stored_last(tab) == violet
+}
+
+test "Bring it back changes nothing if that pattern is already back" {
+  set_time_limit(120s)
+  tab = open_still()
+  violet = draw_in(tab, :violet)
+  tab.visit(link_to(doodle.surprise(1)))
+  with_sky = draw_in(tab, :sky)
+  tab.click("Last drawing")
+  tab.click("Bring it back")
+  expect showing(tab) == violet and tab.is_visible("Last drawing")
+
+  // It has added no step, so one Undo takes back Last drawing.
+  tab.click("Undo")
+  expect showing(tab) == with_sky
+  tab.click("Redo")
+  with_rose = draw_in(tab, :rose)
+  expect with_rose.drawing.without(:rose) == violet.drawing and with_rose != violet
+  reload(tab)
+  expect showing(tab) == with_rose and brought_back(tab) == with_sky
+}
+
+test "nor does Last drawing, in a frozen tab whose pattern another has kept" {
+  set_time_limit(120s)
+  tab = open_still()
+  (_, violet) = draw_two(tab)
+  reload(tab)
+  tab.store(:local, "kaleidoscope.last", pattern_code.encode(violet), is_heard: false)
+  tab.click("Last drawing")
+  expect showing(tab) == violet and tab.is_disabled("Undo")
 }
 
 type Look = link | undo | redo | last_drawing | reload
