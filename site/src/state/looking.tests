@@ -6,7 +6,7 @@ import ../pattern_code
 import ./visits {
   brought_back, draw_in, draw_two, link_to, open_still, reload, remembered, showing, stored_last,
 }
-import test_tabs { BrowserTab }
+import test_tabs { BrowserTab, css }
 
 with test_tabs
 
@@ -119,9 +119,9 @@ test "nor does Last drawing, in a frozen tab whose pattern another has kept" {
   expect showing(tab) == violet and tab.is_disabled("Undo")
 }
 
-type Look = link | undo | redo | last_drawing | reload
+type Look = link | undo | redo | last_drawing | bring_it_back | reload
 
-test "no run of links, Undo, Redo and Last drawing, in one tab or two, loses either drawing" {
+test "no run of links, Undo, Redo and bringing back, in one tab or two, loses either drawing" {
   set_time_limit(120s)
   seed = each(0..6)
   var rng = random.new(seed)
@@ -133,14 +133,20 @@ test "no run of links, Undo, Redo and Last drawing, in one tab or two, loses eit
 
   // A link may be to one of the person's own drawings, or to nothing at all.
   links = [doodle.surprise(1), doodle.surprise(2), leaf, violet, Pattern {}]
-  likelier: List<Look> = [:link, :undo, :undo, :undo, :redo, :redo, :last_drawing]
-  for _ in 0..40 {
+  likelier: List<Look> = [:link, :link, :undo, :undo, :redo, :last_drawing, :bring_it_back]
+
+  // A reload forgets Undo and the offers, so it's the rarest.
+  for _ in 0..50 {
     tab = rng.sample(tabs, 1)[0]
-    match rng.sample(likelier + Look.all, 1)[0] {
+    match rng.sample(likelier + likelier + Look.all, 1)[0] {
       :link => tab.visit(link_to(rng.sample(links, 1)[0]))
       :undo => tab.press("ctrl+z")
       :redo => tab.press("ctrl+shift+z")
       :last_drawing => if tab.is_visible("Last drawing") { tab.click("Last drawing") }
+      :bring_it_back => if tab.count("Bring it back") > 0 {
+        offer = 1 + rng.below(tab.count("Bring it back"))
+        tab.press_in(css(".toast:nth-of-type({offer}) button", text: "Bring it back"), "enter")
+      }
       :reload => tab.reload()
     }
 
