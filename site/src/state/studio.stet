@@ -117,6 +117,8 @@ fn replace_with(other: Work) {
 
 // Unlike Clear and Surprise me, this isn't a change to a link that's showing.
 pub fn bring_back(earlier: Work) {
+  // A pattern that replaced itself would take the last drawing's place.
+  if earlier.pattern == @pattern { return }
   replace_with(earlier)
   playback.preview()
 }
