@@ -1,6 +1,9 @@
 // Which drawing is kept when one tab has fallen behind another.
+import random
 import test_tabs { BrowserTab }
-import ./visits { brought_back, draw_in, draw_two, open_still }
+import ../pattern { Pattern }
+import ../rules/drawing { Ink }
+import ./visits { brought_back, draw_in, draw_two, open_still, reload, remembered, stored_last }
 
 with test_tabs
 
@@ -39,4 +42,57 @@ test "a drawing gives way to a newer one that the other tab has cleared" {
   first.click("Clear")
   discard(second)
   expect brought_back(second) == sky
+}
+
+type Step = stroke | size | erase | clear | surprise | undo | redo | last_drawing | reload
+
+// `made` has each of the person's drawings, in the order of the changes that made them.
+fn take_step(tab: BrowserTab, step: Step, ink: Ink, edit made: List<Pattern>) {
+  before = remembered(tab)
+  match step {
+    :stroke => _ = draw_in(tab, ink)
+    :size => tab.press_in("Size", "right")
+    :erase => tab.press("e")
+    :clear => tab.press("c")
+    :surprise => tab.press("n")
+    :undo => tab.press("ctrl+z")
+    :redo => tab.press("ctrl+shift+z")
+    :last_drawing => if tab.is_visible("Last drawing") { tab.click("Last drawing") }
+    :reload => tab.reload()
+  }
+
+  after = remembered(tab)
+  is_altered = step is :size | :erase and after != before and not after.drawing.is_empty()
+  if step == :stroke or (is_altered and made.has(before)) { made.push(after) }
+}
+
+test "whatever the other tab has done meanwhile, Clear and Surprise me keep the newest drawing" {
+  set_time_limit(120s)
+  var rng = random.new(each(0..6))
+  busy = open_still()
+  (leaf, violet) = draw_two(busy)
+  var made: List<Pattern> = [leaf, violet]
+  idle = open_still()
+  likelier: List<Step> = [:stroke, :stroke, :clear, :undo, :undo, :undo, :last_drawing]
+  for _ in 0..6 {
+    showing = remembered(idle)
+    var is_behind = false
+    for _ in 0..1 + rng.below(5) {
+      step = rng.sample(likelier + Step.all, 1)[0]
+      take_step(busy, step, rng.sample(Ink.all, 1)[0], edit made)
+      if remembered(busy) != showing { is_behind = true }
+    }
+
+    if not is_behind { continue }
+    (present, last) = (remembered(idle), stored_last(idle))
+    newest = copy made.last_where(it => it == showing or it == present or it == last)
+    idle.click(
+      if showing.drawing.is_empty() or rng.below(2) == 0 { "Surprise me" } else { "Clear" }
+    )
+    expect stored_last(idle) == newest
+
+    // The busy tab keeps its history, and both end up showing the same drawing.
+    take_step(busy, :stroke, rng.sample(Ink.all, 1)[0], edit made)
+    reload(idle)
+  }
 }
