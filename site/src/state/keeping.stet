@@ -6,11 +6,12 @@ import widgets/toasts
 import ./hand
 import ./last_drawing
 import ./playback
+import ./recency
 import ./studio
 import ../pattern { Pattern, Work }
 import ../pattern_code
 
-const storage_key = "kaleidoscope"
+pub const storage_key = "kaleidoscope"
 
 // This has the stored code's checksum if the person hasn't drawn on that pattern. So one that an
 // older page stored counts as drawn on.
@@ -31,7 +32,7 @@ live link_code = code_in(router.url)
 
 fn code_in(address: Str) -> Text { address.cut('#').1 else "" }
 
-fn checksum(code: Str) -> Text { "{crc.crc32(0, code)}" }
+pub fn checksum(code: Str) -> Text { "{crc.crc32(0, code)}" }
 
 fn read_stored() -> Work? {
   code = try Storage.get(:local, storage_key)
@@ -45,7 +46,11 @@ fn write_stored(work: Work) -> Bool {
   (old_code, old_undrawn) = (Storage.get(:local, storage_key), Storage.get(:local, undrawn_key))
   code = pattern_code.encode(work.pattern)
   is_undrawn = not work.is_drawn_on and not work.pattern.drawing.is_empty()
-  if write_keys(code, if is_undrawn { checksum(code) } else { none }) { return true }
+  if write_keys(code, if is_undrawn { checksum(code) } else { none }) {
+    if studio.is_edited { recency.note_change(code) }
+    return true
+  }
+
   _ = write_keys(old_code, old_undrawn)
   false
 }
@@ -63,6 +68,7 @@ pub fn free_room_of(key: Str) -> Bool {
 }
 
 task restore {
+  _ = recency.catch_up()
   @own_stored = read_stored()
   if @own_stored is some(stored) { studio.begin_with(stored) }
   @unchanged = studio.pattern
@@ -99,8 +105,7 @@ task store_changes {
   run while not hand.is_drawing
   restart on studio.pattern
 
-  if @unchanged != studio.pattern { store(studio.work()) }
-  last_drawing.store()
+  if @unchanged != studio.pattern { store(studio.work()) } else { last_drawing.store() }
 }
 
 fn store(work: Work) {
@@ -110,15 +115,20 @@ fn store(work: Work) {
   // The address would bring the link's pattern back at the next reload.
   if not @link_code.is_empty() { router.replace("#") }
 
+  // Replacing the pattern of a tab that's out of date leaves up to three drawings for one place:
+  // this tab's, the remembered one and the last. The newest is kept.
+  keeps_newest = recency.catch_up() and not studio.is_edited
+  if keeps_newest { last_drawing.prefer_newer() }
+  recency.make_room()
+
   // If there's no room for both, this pattern comes before the last drawing.
   if write_stored(work) or (last_drawing.make_room() and write_stored(work)) {
     own = replace(edit @own_stored, work)
-    other = overwritten else return
-
-    // If another tab has moved on, its drawings are newer than one that's thrown away here.
-    if own is not none and other != own and not work.is_drawn_on { last_drawing.prefer_stored() }
-    if other != own and other != work { last_drawing.keep(other) }
-    if other.pattern != before and other.pattern != work.pattern { offer_back(other) }
+    if overwritten is some(other) {
+      gives_way = keeps_newest and last_drawing.has_newer_than(other.pattern)
+      if other != own and other != work and not gives_way { last_drawing.keep(other) }
+      if other.pattern != before and other.pattern != work.pattern { offer_back(other) }
+    }
   } else if not @has_warned {
     @has_warned = true
     toasts.show(
@@ -126,6 +136,9 @@ fn store(work: Work) {
       kind: :warning,
     )
   }
+
+  last_drawing.store()
+  recency.store()
 }
 
 // A change to a link's pattern, or in a tab that's out of date, overwrites some other pattern,

@@ -1,11 +1,12 @@
 // The last pattern that the person drew on, and that was then replaced. All tabs share it.
 import widgets/toasts
 import ./keeping
+import ./recency
 import ./studio
 import ../pattern { Pattern, Work }
 import ../pattern_code
 
-const storage_key = "kaleidoscope.last"
+pub const storage_key = "kaleidoscope.last"
 
 var stored_code = ""
 
@@ -22,10 +23,16 @@ pub fn keep(replaced: Work) {
   @unstored = replaced.pattern
 }
 
-// Gives up a drawing that's waiting to be stored, if another is there already.
-pub fn prefer_stored() {
+// Gives up a drawing that's waiting to be stored, if a newer one is there and isn't showing.
+pub fn prefer_newer() {
   read_storage()
-  if not @stored_code.is_empty() { @unstored = none }
+  waiting = @unstored else return
+  stored = pattern_code.decode(@stored_code) else return
+  if stored != studio.pattern and recency.is_newer(stored, waiting) { @unstored = none }
+}
+
+pub fn has_newer_than(other: Pattern) -> Bool {
+  @kept is some(kept) and kept != studio.pattern and recency.is_newer(kept, other)
 }
 
 pub fn bring_back() {

@@ -334,6 +334,8 @@ test "a drawing that's replaced while storage is full is kept once there's room"
 const quota = 5 * 1024 * 1024
 
 fn use_up_the_room(tab: BrowserTab) {
+  // The turns give up their room to any pattern.
+  tab.store(:local, "kaleidoscope.turns", none)
   used = tab.stored_keys(:local).sum(key => key.size + (tab.stored(:local, key) else "").size)
   tab.store(:local, "x", "x".repeat(quota - used - 1))
 }

@@ -23,6 +23,9 @@ pub var pen = Pen {}
 var is_drawn_on = false
 var replacements = 0
 var is_unchanged_link = false
+
+// A stroke, an erasure or a setting made the pattern, which wasn't put there whole.
+pub var is_edited = false
 var history = undo.History<Version>.new(max_steps: 200)
 var last_slid: Slider? = none
 var stage_size = (960.0, 800.0)
@@ -52,6 +55,7 @@ fn show(shown: Version) {
   @is_drawn_on = shown.work.is_drawn_on
   @replacements = shown.replacements
   @is_unchanged_link = shown.is_unchanged_link
+  @is_edited = false
   if shown.is_unchanged_link { keeping.leave_unstored(shown.work.pattern) }
 }
 
@@ -165,6 +169,7 @@ pub fn begin_step() {
 
   end_step()
   @is_unchanged_link = false
+  @is_edited = true
   @history.record(version())
 }
 

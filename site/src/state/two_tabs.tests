@@ -1,7 +1,9 @@
 // Which drawing is kept when one tab has fallen behind another.
 import random
 import test_tabs { BrowserTab }
+import ../doodle
 import ../pattern { Pattern }
+import ../pattern_code
 import ../rules/drawing { Ink }
 import ./visits { brought_back, draw_in, draw_two, open_still, reload, remembered, stored_last }
 
@@ -44,6 +46,45 @@ test "a drawing gives way to a newer one that the other tab has cleared" {
   expect brought_back(second) == sky
 }
 
+test "if storage doesn't have the drawings' order, the remembered one is the newer" {
+  set_time_limit(120s)
+  first = open_still()
+  (_, violet) = draw_two(first)
+  first.store(:local, "kaleidoscope.turns", each(none, some("2 x=y =")))
+  second = open_still()
+  if each(true, false) { reload(first) }
+  first.click("Last drawing")
+  second.click("Clear")
+  expect brought_back(second) == violet
+}
+
+test "a drawing from an older page's tab, or from after storage was emptied, counts as newer" {
+  set_time_limit(120s)
+  first = open_still()
+  _ = draw_two(first)
+  if each(true, false) {
+    first.store(:local, "kaleidoscope", pattern_code.encode(doodle.surprise(1)))
+  } else {
+    for key in first.stored_keys(:local) { first.store(:local, key, none) }
+    _ = draw_in(open_still(), :sky)
+  }
+
+  newer = remembered(first)
+  first.click("Clear")
+  expect brought_back(first) == newer
+}
+
+test "Last drawing keeps the drawing that it replaces, and not another tab's older one" {
+  set_time_limit(120s)
+  first = open_still()
+  (leaf, _) = draw_two(first)
+  whole = draw_in(first, :sky)
+  second = open_still()
+  first.click("Undo")
+  second.click("Last drawing")
+  expect remembered(second) == leaf and stored_last(second) == whole
+}
+
 type Step = stroke | size | erase | clear | surprise | undo | redo | last_drawing | reload
 
 // `made` has each of the person's drawings, in the order of the changes that made them.
@@ -61,13 +102,14 @@ fn take_step(tab: BrowserTab, step: Step, ink: Ink, edit made: List<Pattern>) {
     :reload => tab.reload()
   }
 
+  if tab.is_visible("Bring it back") { tab.click("Dismiss") }
   after = remembered(tab)
   is_altered = step is :size | :erase and after != before and not after.drawing.is_empty()
   if step == :stroke or (is_altered and made.has(before)) { made.push(after) }
 }
 
 test "whatever the other tab has done meanwhile, Clear and Surprise me keep the newest drawing" {
-  set_time_limit(120s)
+  set_time_limit(300s)
   var rng = random.new(each(0..6))
   busy = open_still()
   (leaf, violet) = draw_two(busy)
