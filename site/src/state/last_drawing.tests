@@ -5,7 +5,7 @@ import ../helpers { Spot, draw, drop, has_ink, open_page }
 import ../pattern { Pattern }
 import ../pattern_code
 import ../rules/drawing { Mark, Pen }
-import ./visits { brought_back, link_to, open_still, reload, remembered }
+import ./visits { brought_back, link_to, open_still, quota, reload, remembered }
 
 with test_tabs
 
@@ -329,9 +329,6 @@ test "a drawing that's replaced while storage is full is kept once there's room"
   tab.click("Surprise me")
   expect brought_back(tab) == drawn
 }
-
-// Chromium has room for this many characters of keys and values.
-const quota = 5 * 1024 * 1024
 
 fn use_up_the_room(tab: BrowserTab) {
   // The turns give up their room to any pattern.

@@ -5,6 +5,9 @@ import ../pattern { Pattern }
 import ../pattern_code
 import ../rules/drawing { Ink }
 
+// Chromium has room for this many characters of keys and values.
+pub const quota = 5 * 1024 * 1024
+
 // Nothing plays in this tab, so it's quick to test.
 pub fn open_still(address: Str = "/") -> BrowserTab {
   tab = open_blank_tab()
