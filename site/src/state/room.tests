@@ -1,6 +1,9 @@
 // What the page says when storage has no room.
+import random
 import test_tabs { BrowserTab, css }
-import ../helpers { finger_down, finger_move }
+import ../doodle
+import ../helpers { draw, drop, finger_down, finger_move }
+import ../pattern_code
 import ../rules/drawing { Ink }
 import ./visits { draw_in, open_still, quota, remembered, showing }
 
@@ -63,4 +66,41 @@ test "the page warns again if the present pattern doesn't fit, after another has
   expect take_warnings(tab) == [:present]
   _ = draw_in(tab, :rose)
   expect take_warnings(tab) == []
+}
+
+test "however storage comes and goes, each run of failures to store a thing has one warning" {
+  set_time_limit(120s)
+  var rng = random.new(each(0..3))
+  tab = open_still()
+  var is_drawn_on = false, is_last_waiting = false
+  var failing = List<Warning>()
+  for _ in 0..24 {
+    is_full = rng.below(2) == 0
+    tab.set_storage_full(is_full)
+    if is_drawn_on and rng.below(3) > 0 {
+      tab.press(rng.sample(["c", "n"], 1)[0])
+      is_last_waiting = true
+      is_drawn_on = false
+    } else {
+      draw(tab, [drop])
+      is_drawn_on = true
+    }
+
+    if not is_full { is_last_waiting = false }
+    failed = Warning.all.filter(it => is_full and (it == :present or is_last_waiting))
+    expect take_warnings(tab) == failed.filter(it => not failing.has(it))
+    failing = failed
+  }
+}
+
+test "the page warns again after another tab has stored a last drawing" {
+  set_time_limit(120s)
+  tab = open_still()
+  tab.set_storage_full(true)
+  for seed in 0..2 {
+    draw(tab, [drop])
+    tab.click("Clear")
+    expect take_warnings(tab).has(:last)
+    tab.store(:local, "kaleidoscope.last", pattern_code.encode(doodle.surprise(seed)))
+  }
 }
