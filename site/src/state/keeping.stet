@@ -20,6 +20,8 @@ const undrawn_key = "kaleidoscope.undrawn"
 // What was last loaded or stored. Only a change from this is stored, so looking at a friend's link
 // doesn't replace the person's own pattern.
 var unchanged: Pattern? = none
+
+// One warning is enough until storing works again.
 var has_warned = false
 
 // What storage had of the pattern that's showing, when this tab last looked. A link has nothing.
@@ -123,6 +125,7 @@ fn store(work: Work) {
 
   // If there's no room for both, this pattern comes before the last drawing.
   if write_stored(work) or (last_drawing.make_room() and write_stored(work)) {
+    @has_warned = false
     own = replace(edit @own_stored, work)
     if overwritten is some(other) {
       gives_way = keeps_newest and last_drawing.has_newer_than(other.pattern)

@@ -12,6 +12,8 @@ var stored_code = ""
 
 // A drawing that's kept here, but isn't in storage yet. It waits for as long as there's no room.
 var unstored: Pattern? = none
+
+// One warning is enough until some tab has stored a drawing.
 var has_warned = false
 
 live kept = @unstored else pattern_code.decode(@stored_code)
@@ -45,7 +47,7 @@ pub fn store() {
   code = pattern_code.encode(@unstored else return)
   if Storage.set(:local, storage_key, code) {
     @stored_code = code
-    @unstored = none
+    stop_waiting()
   } else if not @has_warned {
     @has_warned = true
     toasts.show("This browser has no room to keep your last drawing over a reload.", kind: :warning)
@@ -64,8 +66,13 @@ pub fn make_room() -> Bool {
 // What another tab has stored since the last look is newer than anything that's waiting here.
 fn read_storage() {
   code = Storage.get(:local, storage_key) else ""
-  if code != @stored_code and not code.is_empty() { @unstored = none }
+  if code != @stored_code and not code.is_empty() { stop_waiting() }
   @stored_code = code
+}
+
+fn stop_waiting() {
+  @unstored = none
+  @has_warned = false
 }
 
 // A tab that's frozen doesn't hear of storage, so it looks again when it's shown.
