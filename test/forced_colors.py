@@ -14,8 +14,24 @@ BRUSHES = ["Fine", "Medium", "Bold"]
 MARGIN = 8
 
 HELPERS = """
-const control = name => [...document.querySelectorAll("input, button")].findLast(
-  it => (it.ariaLabel ?? (it.closest("label") ?? it).textContent.trim()).startsWith(name))
+// Every control that can be chosen or not, leaving out any that's behind a dialog.
+const choices = () => [...(document.querySelector("dialog") ?? document)
+  .querySelectorAll("[type=radio], [type=checkbox], [aria-pressed]")]
+
+const nameOf = it => it.ariaLabel ?? (it.closest("label") ?? it).textContent.trim()
+const control = name => choices().find(it => nameOf(it) == name)
+const isChosen = it => it.checked ?? it.ariaPressed == "true"
+
+// A switch is turned off by a click, and one of a group by choosing another.
+async function setChosen(name, wanted) {
+  const it = control(name)
+  const group = it.closest("[role=radiogroup]") ?? it.parentElement
+  if (isChosen(it) != wanted) it.click()
+  await nextPaint()
+  if (isChosen(it) != wanted) choices().find(other => other != it && group.contains(other)).click()
+  await nextPaint()
+  document.activeElement.blur()
+}
 
 const settle = () => nextPaint().then(() => Promise.allSettled(
   document.getAnimations().map(it => it.finished)))
@@ -64,6 +80,15 @@ def has_ring(picture):
     return sum(stands_out(color, behind) for color in ring) >= 60
 
 
+def inner_part(picture):
+    """Leaves out the edges, where a neighbor may show that it's chosen."""
+    left, top = min(picture)
+    return {
+        (x, y): color for (x, y), color in picture.items()
+        if abs(x) <= -left - MARGIN / 2 and abs(y) <= -top - MARGIN / 2
+    }
+
+
 def upper_half(picture):
     """A tooltip may cover the lower one."""
     return {place: color for place, color in picture.items() if place[1] < 0}
@@ -108,13 +133,29 @@ def find_pen_faults(tab, scheme):
         yield "the focus doesn't show on Rose"
 
 
+def find_choice_faults(tab):
+    for name in tab.evaluate("choices().map(nameOf)"):
+        pictures = []
+        for wanted in ["false", "true"]:
+            tab.evaluate(f"setChosen('{name}', {wanted})")
+            pictures.append(inner_part(picture_of(tab, name)))
+        unchosen, chosen = pictures
+        if not differ_clearly(unchosen, chosen):
+            yield f"{name} looks much the same whether it's chosen or not"
+        if not differ_clearly(chosen, dict.fromkeys(chosen, chosen[min(chosen)])):
+            yield f"{name} is too faint when it's chosen"
+
+
 def find_faults(open_tab):
     for scheme in ["dark", "light"]:
         tab = open_tab(script=HELPERS)
         tab.call("Emulation.setFocusEmulationEnabled", enabled=True)
         tab.evaluate("click('Clear')")
-        for fault in find_pen_faults(tab, scheme):
-            yield f"{scheme}: {fault}"
+        faults = [*find_pen_faults(tab, scheme), *find_choice_faults(tab)]
+        tab.evaluate("click('Surprise me'), nextPaint()")
+        tab.evaluate("click('Save movie'), until(() => document.querySelector('dialog')).then(settle)")
+        faults += find_choice_faults(tab)
+        yield from (f"{scheme}: {fault}" for fault in faults)
 
 
 chromium.run(find_faults)
