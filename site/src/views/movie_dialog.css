@@ -35,6 +35,13 @@ input:checked {
   cursor: pointer;
 }
 
+/* A high-contrast theme has no shadows. */
+@media (forced-colors: active) {
+  input:checked {
+    border: 2px solid CanvasText;
+  }
+}
+
 input::before,
 input::after {
   content: none;

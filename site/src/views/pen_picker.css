@@ -30,3 +30,19 @@ input::after {
 input:checked {
   box-shadow: 0 0 0 2px var(--panel), 0 0 0 3.5px var(--foreground);
 }
+
+/* A high-contrast theme would take away the swatches and the ring, so only the rings follow it. */
+@media (forced-colors: active) {
+  input {
+    forced-color-adjust: none;
+  }
+
+  input:checked {
+    box-shadow: 0 0 0 2px Canvas, 0 0 0 4px CanvasText;
+  }
+
+  input:focus-visible {
+    outline: 2px solid Highlight;
+    outline-offset: 5px;
+  }
+}

@@ -24,3 +24,11 @@ svg {
   stroke-linecap: round;
   stroke-linejoin: round;
 }
+
+@media (forced-colors: active) {
+  button[aria-pressed="true"] {
+    background: Highlight;
+    box-shadow: none;
+    color: HighlightText;
+  }
+}
