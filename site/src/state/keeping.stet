@@ -113,13 +113,14 @@ task store_changes {
 fn store(work: Work) {
   before = replace(edit @unchanged, work.pattern)
   overwritten = read_stored()
+  is_out_of_date = recency.catch_up() or (@own_stored is not none and overwritten != @own_stored)
 
   // The address would bring the link's pattern back at the next reload.
   if not @link_code.is_empty() { router.replace("#") }
 
   // Replacing the pattern of a tab that's out of date leaves up to three drawings for one place:
   // this tab's, the remembered one and the last. The newest is kept.
-  keeps_newest = recency.catch_up() and not studio.is_edited
+  keeps_newest = is_out_of_date and not studio.is_edited
   if keeps_newest { last_drawing.prefer_newer() }
   recency.make_room()
 

@@ -74,6 +74,15 @@ test "a drawing from an older page's tab, or from after storage was emptied, cou
   expect brought_back(first) == newer
 }
 
+test "a drawing doesn't give way to an older one that was stored without taking a turn" {
+  set_time_limit(120s)
+  tab = open_still()
+  (leaf, violet) = draw_two(tab)
+  tab.store(:local, "kaleidoscope", pattern_code.encode(leaf))
+  tab.click("Clear")
+  expect brought_back(tab) == violet
+}
+
 test "Last drawing keeps the drawing that it replaces, and not another tab's older one" {
   set_time_limit(120s)
   first = open_still()
