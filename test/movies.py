@@ -52,6 +52,21 @@ function hasInk({ data, width, height }, x, y) {
   return data[at] + data[at + 1] + data[at + 2] > 340
 }
 
+// Gives nothing unless the player has that very picture.
+function pixelsIfAt(video, index) {
+  let frame
+  try {
+    frame = new VideoFrame(video)
+  } catch {
+    return
+  }
+
+  const isRight = Math.round(frame.timestamp * 60 / 1e6) == index
+  const pixels = isRight && pixelsOf(frame, video.videoWidth, video.videoHeight)
+  frame.close()
+  return pixels
+}
+
 // Opens a file in the browser's own player, which shares nothing with the page's code.
 async function play(file) {
   const video = document.createElement("video")
@@ -68,7 +83,11 @@ async function play(file) {
     async picture(index) {
       video.currentTime = (index + 0.5) / 60
       await next("seeked")
-      return pixelsOf(video, width, height)
+
+      // On a busy machine, Chromium fires that event a moment before it has the picture.
+      let pixels
+      await until(() => (pixels = pixelsIfAt(video, index)))
+      return pixels
     },
   }
 }
