@@ -1,8 +1,8 @@
-import test_tabs { TestColor, css, open_tab, role, wait }
+import test_tabs { TestColor, css, role, wait }
 import ./helpers {
   color_at, draw, drop, finger_down, finger_move, has_ink, in_a, in_b, in_c, open_page, point_at,
+  remembered,
 }
-import ./pattern_code
 
 with test_tabs
 
@@ -218,8 +218,7 @@ test "however the pattern moves under the pen, the stroke ends where it had got 
 
   finger_move(tab, (40.0, 30.0), 1)
   tab.finger_up()
-  stored = pattern_code.decode(tab.stored(:local, "kaleidoscope") else "") else panic("it's stored")
-  expect stored.drawing.marks.map(mark => (mark.x, mark.y, mark.touch))
+  expect remembered(tab).drawing.marks.map(mark => (mark.x, mark.y, mark.touch))
     == [(-200, 150, :down), (-200, 150, :up)]
 }
 

@@ -1,7 +1,11 @@
-// Steps for page tests. Their points are pixels from the middle of the stage. In a window of the
-// usual size, a triangle's side is 200 pixels at first, and a square's is 144.
-import test_tabs { BrowserTab, TestColor, css, open_tab, wait }
+// The steps that page tests share. One that only a single file needs stays in that file.
+import test_tabs { BrowserTab, TestColor, css, open_blank_tab, open_tab, wait }
+import ./pattern { Pattern }
+import ./pattern_code
+import ./rules/drawing { Ink }
 
+// Pixels from the middle of the stage. In a window of the usual size, a triangle's side is 200
+// pixels at first, and a square's is 144.
 pub type Spot = (F64, F64)
 
 // A drop in the triangle, and its images in mirrors A, B and C, worked out by hand.
@@ -10,6 +14,12 @@ pub const in_a: Spot = (-122.3, -56.4)
 pub const in_b: Spot = (112.3, -39.1)
 pub const in_c: Spot = (10.0, 95.5)
 
+// These are clear of that drop, and of each other.
+pub const other_drop: Spot = (-30.0, 20.0)
+pub const line: List<Spot> = [(-40.0, 30.0), (-30.0, 30.0), (-20.0, 30.0)]
+
+// Opening the page
+
 // Opens the page and clears its sample. Frames are slow to paint without a GPU, so it has fewer.
 pub fn open_page(browser: Str = "tab") -> BrowserTab {
   tab = open_tab("/", browser: browser)
@@ -17,6 +27,24 @@ pub fn open_page(browser: Str = "tab") -> BrowserTab {
   tab.click("Clear")
   tab
 }
+
+// Nothing plays in this tab, so it's quick to test.
+pub fn open_still() -> BrowserTab {
+  tab = open_blank_tab()
+  tab.set_reduced_motion(true)
+  tab.resize(720, 400)
+  tab.visit("/")
+  tab
+}
+
+// Waits for the stage to be painted again.
+pub fn reload(tab: BrowserTab) {
+  tab.reload()
+  tab.set_frame_rate(20)
+  wait(100ms)
+}
+
+// Drawing, and reading the stage
 
 fn on_canvas(tab: BrowserTab, spot: Spot) -> Spot {
   box = tab.bounding_box(css("canvas"))
@@ -59,3 +87,62 @@ pub fn color_at(tab: BrowserTab, spot: Spot) -> TestColor {
 pub fn is_ink(color: TestColor) -> Bool { color.r + color.g + color.b > 340 }
 
 pub fn has_ink(tab: BrowserTab, spot: Spot) -> Bool { is_ink(color_at(tab, spot)) }
+
+// Links
+
+pub fn link_to(pattern: Pattern) -> Text { "/#{pattern_code.encode(pattern)}" }
+
+// Leaves out the site's name, as `link_to` does, since a tab can't be sent to one.
+pub fn copied_link(tab: BrowserTab) -> Text {
+  tab.click("Copy link")
+  link = tab.copied() else panic("nothing was copied")
+  "/#{link.cut('#').1 else panic("a link has a code")}"
+}
+
+pub fn showing(tab: BrowserTab) -> Pattern {
+  pattern_code.decode(copied_link(tab).cut('#').1 else "") else panic("a link has a pattern")
+}
+
+// What the browser keeps
+
+// These aren't taken from the page's code, so that a change to one of them fails the tests.
+pub table Key | text: Str {
+  remembered  | "kaleidoscope"
+  last        | "kaleidoscope.last"
+  order       | "kaleidoscope.turns"
+}
+
+// It's as if another tab had stored it. A frozen tab doesn't hear of that.
+pub fn store_pattern(tab: BrowserTab, key: Key, pattern: Pattern, is_heard: Bool = true) {
+  tab.store(:local, key.text, pattern_code.encode(pattern), is_heard: is_heard)
+}
+
+pub fn stored_pattern(tab: BrowserTab, key: Key) -> Pattern? {
+  pattern_code.decode(try tab.stored(:local, key.text)) else panic("it's a pattern")
+}
+
+pub fn remembered(tab: BrowserTab) -> Pattern {
+  stored_pattern(tab, :remembered) else panic("it's stored")
+}
+
+pub fn offers_last(tab: BrowserTab) -> Bool { tab.is_visible("Last drawing") }
+
+pub fn brought_back(tab: BrowserTab) -> Pattern {
+  reload(tab)
+  tab.click("Last drawing")
+  remembered(tab)
+}
+
+// Gives the pattern that's remembered afterward.
+pub fn draw_in(tab: BrowserTab, ink: Ink) -> Pattern {
+  tab.click(ink.label)
+  draw(tab, [(-20.0, 10.0), (20.0, 10.0)])
+  remembered(tab)
+}
+
+// Draws a Leaf line, clears it and draws a Violet one, so Violet is remembered and Leaf is kept.
+pub fn draw_two(tab: BrowserTab) -> (Pattern, Pattern) {
+  leaf = draw_in(tab, :leaf)
+  tab.click("Clear")
+  (leaf, draw_in(tab, :violet))
+}

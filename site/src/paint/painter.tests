@@ -1,8 +1,7 @@
 import test_tabs { BrowserTab, becomes_true, open_tab }
-import ../helpers { has_ink }
+import ../helpers { draw, has_ink, link_to, open_page }
 import ../model { Model }
 import ../pattern { Pattern }
-import ../pattern_code
 import ../rules/cell { Shape }
 import ../rules/drawing { Drawing, Mark, Pen, max_marks }
 import ../rules/mirror { Glazing }
@@ -21,10 +20,10 @@ fn full_drawing() -> Drawing {
 
 test "the largest drawing reaches the farthest cell, and says that the pen is dry" with test_tabs {
   set_time_limit(120s)
-  tab = open_tab("/#{pattern_code.encode(Pattern { shape: :square, drawing: full_drawing() })}")
+  tab = open_tab(link_to(Pattern { shape: :square, drawing: full_drawing() }))
   tab.press_in("Frame", "end")
   expect becomes_true(2s, () => has_ink(tab, (-432.0, 318.0)) and has_ink(tab, (432.0, 318.0)))
-  helpers.draw(tab, [(40.0, 0.0)])
+  draw(tab, [(40.0, 0.0)])
   expect not has_ink(tab, (40.0, 0.0))
     and tab.is_visible("The pen has run dry. Undo or clear to draw more.")
   tab.click("Clear")
@@ -36,7 +35,7 @@ fn expect_symmetry(tab: BrowserTab, shape: Shape, least_count: Int) {
   bare = (-8.0, -30.0)
   tab.type("Delay of mirror B", "7")
   tab.click("Show mirrors")
-  helpers.draw(tab, [inked])
+  draw(tab, [inked])
   tab.press_in("Frame", "end")
   model = Model(shape, Glazing {}, 200.0)
   images = model.multiplied([inked], 960.0, 800.0)
@@ -46,28 +45,28 @@ fn expect_symmetry(tab: BrowserTab, shape: Shape, least_count: Int) {
 }
 
 test "once a triangle has caught up, every image has the ink" with test_tabs {
-  expect_symmetry(helpers.open_page(), :triangle, 40)
+  expect_symmetry(open_page(), :triangle, 40)
 }
 
 test "once a square has caught up, every image has the ink" with test_tabs {
-  tab = helpers.open_page()
+  tab = open_page()
   tab.click("Square")
   expect_symmetry(tab, :square, 35)
 }
 
 test "once a wedge has caught up, every image has the ink" with test_tabs {
-  tab = helpers.open_page()
+  tab = open_page()
   tab.click("Wedge")
   tab.type("Petals", "5")
   expect_symmetry(tab, :wedge(5), 10)
 }
 
 test "a wide drop on a slow mirror doesn't spill into the late cell" with test_tabs {
-  tab = helpers.open_page()
+  tab = open_page()
   tab.click("Square")
   tab.click("Bold")
   tab.click("Show mirrors")
-  helpers.draw(tab, [(-70.0, 0.0)])
+  draw(tab, [(-70.0, 0.0)])
 
   // Nor does its shine, which is brightest in the first frame.
   for frame in [0, 5, 23] {

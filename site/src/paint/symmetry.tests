@@ -1,10 +1,9 @@
 // Reads whole screens back from the canvas, and compares them with the model.
 import test_tabs { BrowserTab, TestColor, becomes_true, css, open_blank_tab }
 import ../geometry/layout { Zoom }
-import ../helpers { Spot, is_ink }
+import ../helpers { Spot, is_ink, link_to }
 import ../model { Image, Model, is_on_stage }
 import ../pattern { Pattern }
-import ../pattern_code
 import ../rules/cell { Shape }
 import ../rules/drawing { Drawing, Mark, Pen, Touch }
 import ../rules/mirror { Glass, Glazing }
@@ -35,7 +34,7 @@ fn open_pattern(pattern: Pattern) -> BrowserTab {
   tab = open_blank_tab()
   tab.resize(1280, 800, pixel_ratio: 2.0)
   tab.set_frame_rate(10)
-  tab.visit("/#{pattern_code.encode(pattern)}")
+  tab.visit(link_to(pattern))
   tab.click("Show mirrors")
   tab
 }

@@ -1,5 +1,6 @@
 import test_tabs { BrowserTab, css, role, wait }
-import ../helpers { draw, drop, has_ink, in_a, open_page }
+import ../helpers { draw, drop, has_ink, in_a, open_page, stored_pattern }
+import ../pattern { Pattern }
 
 with test_tabs
 
@@ -64,8 +65,8 @@ test "holding down the key for a surprise leaves the person's drawing one Undo a
   expect tab.is_disabled("Clear")
 }
 
-fn state_of(tab: BrowserTab) -> (Text, Text?, Int) {
-  (tab.screen(), tab.stored(:local, "kaleidoscope"), tab.count(css("[role=switch]:checked")))
+fn state_of(tab: BrowserTab) -> (Text, Pattern?, Int) {
+  (tab.screen(), stored_pattern(tab, :remembered), tab.count(css("[role=switch]:checked")))
 }
 
 test "a key that's held down acts again just if it steps through frames or through changes" {

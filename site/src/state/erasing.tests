@@ -1,8 +1,10 @@
 import test_tabs { BrowserTab, css, open_tab, role, wait }
-import ../helpers { Spot, color_at, draw, finger_down, finger_move, has_ink, open_page }
+import ../helpers {
+  Spot, color_at, copied_link, draw, finger_down, finger_move, has_ink, offers_last, open_page,
+  remembered, showing, store_pattern,
+}
 import ../model { Model }
 import ../pattern { Pattern }
-import ../pattern_code
 import ../rules/drawing { Drawing, Frame, Ink, Mark, Pen, Touch }
 import ../rules/mirror { Glass, Glazing }
 
@@ -39,19 +41,10 @@ fn four_drops() -> Pattern {
 // Opens the page as if the person had drawn this pattern on an earlier visit.
 fn open_with(pattern: Pattern) -> BrowserTab {
   tab = open_tab("/")
-  tab.store(:local, "kaleidoscope", pattern_code.encode(pattern))
+  store_pattern(tab, :remembered, pattern)
   tab.reload()
   tab.set_frame_rate(20)
   tab
-}
-
-fn remembered(tab: BrowserTab) -> Pattern {
-  pattern_code.decode(tab.stored(:local, "kaleidoscope") else "") else panic("it's stored")
-}
-
-fn copied_link(tab: BrowserTab) -> Text {
-  tab.click("Copy link")
-  tab.copied() else panic("nothing was copied")
 }
 
 fn erase(tab: BrowserTab, ink: Ink) {
@@ -98,13 +91,13 @@ test "erasing is one step for Undo and Redo, and is what a link and a reload hav
   tab.click("Gold")
   tab.press("e")
   expect tab.is_visible("140 / 140")
-  expect pattern_code.decode(copied_link(tab).cut('#').1 else "") == erased
+  expect showing(tab) == erased
 
   tab.click("Undo")
   expect copied_link(tab) == link and tab.is_visible("200 / 200") and tab.is_disabled("Undo")
   expect_drops(tab, Place.all)
   tab.click("Redo")
-  expect remembered(tab) == erased and not tab.is_visible("Last drawing")
+  expect remembered(tab) == erased and not offers_last(tab)
   tab.reload()
   tab.press_in("Frame", "end")
   expect tab.is_visible("140 / 140")

@@ -1,7 +1,6 @@
 import test_tabs { BrowserTab, TestFile, wait }
-import ../helpers { draw, drop, open_page }
+import ../helpers { draw, drop, link_to, offers_last, open_page }
 import ../movie/movie { drops }
-import ../pattern_code
 
 with test_tabs
 
@@ -24,13 +23,13 @@ test "the keyboard makes a movie, which leaves the page as it was" {
   tab = open_page()
   draw(tab, [drop])
   tab.press("c")
-  tab.visit("/#{pattern_code.encode(drops([0]))}")
+  tab.visit(link_to(drops([0])))
   tab.type("Frame", "25")
   before = state_of(tab)
   for key in ["v", "right", "enter"] { tab.press(key) }
   file = first_file(tab)
   expect file.name == "kaleidoscope.mp4" and shape_of(file) == (210, 1280, 720)
-  expect state_of(tab) == before and tab.is_visible("25 / 70") and tab.is_visible("Last drawing")
+  expect state_of(tab) == before and tab.is_visible("25 / 70") and offers_last(tab)
   tab.click("Undo")
   expect tab.is_disabled("Clear")
 }

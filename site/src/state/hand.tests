@@ -1,6 +1,5 @@
 import test_tabs { BrowserTab, css, open_blank_tab, wait }
-import ../helpers { Spot, finger_down, finger_move }
-import ../pattern_code
+import ../helpers { Spot, draw, finger_down, finger_move, remembered, stored_pattern }
 import ../rules/drawing { Mark }
 
 with test_tabs
@@ -15,12 +14,6 @@ fn open_phone() -> BrowserTab {
   tab
 }
 
-// Gives none if nothing has been changed.
-fn stored_marks(tab: BrowserTab) -> List<Mark>? {
-  code = try tab.stored(:local, "kaleidoscope")
-  (pattern_code.decode(code) else panic("it's a pattern")).drawing.marks
-}
-
 fn spot_of(mark: Mark) -> Spot { ((F64(mark.x) * 0.15).round(), (F64(mark.y) * 0.15).round()) }
 
 test "with delays showing, a tap reads a route and a drag draws" {
@@ -31,7 +24,7 @@ test "with delays showing, a tap reads a route and a drag draws" {
   finger_move(tab, (79.0, -43.0), 1)
   tab.finger_up()
   expect tab.texts(css(".caption")) == ["B · 0 frames late · tint −10°"]
-  expect tab.is_disabled("Undo") and stored_marks(tab) is none
+  expect tab.is_disabled("Undo") and stored_pattern(tab, :remembered) is none
   tab.click("Show delays")
   expect tab.has_text(css(".caption"), "Your turn")
 
@@ -39,7 +32,7 @@ test "with delays showing, a tap reads a route and a drag draws" {
   finger_down(tab, (-20.0, 20.0), 1)
   finger_move(tab, (20.0, 20.0), 1)
   tab.finger_up()
-  marks = stored_marks(tab) else panic("it's stored")
+  marks = remembered(tab).drawing.marks
   expect (spot_of(marks[0]), marks[0].touch) == ((-20.0, 20.0), :down)
   expect spot_of(marks[marks.size - 1]) == (20.0, 20.0)
   tab.click("Undo")
@@ -62,7 +55,7 @@ const gestures: List<Gesture> = [
 type Way = mouse | finger | interrupted_finger | finger_beside_another
 
 fn make(tab: BrowserTab, gesture: Gesture, way: Way) {
-  if way == :mouse { return helpers.draw(tab, [(0.0, 0.0)] + gesture.path) }
+  if way == :mouse { return draw(tab, [(0.0, 0.0)] + gesture.path) }
   finger_down(tab, (0.0, 0.0), 1)
   if way == :finger_beside_another {
     finger_down(tab, (60.0, 0.0), 2)
@@ -83,7 +76,7 @@ test "a pointer makes one stroke from where it came down, unless it's a finger r
   tab.type("Size", "40")
   for gesture in gestures {
     make(tab, gesture, way)
-    marks = stored_marks(tab) else panic("it's stored")
+    marks = remembered(tab).drawing.marks
     if shows_delays and way != :mouse and not gesture.goes_far {
       expect marks == []
     } else {

@@ -1,26 +1,21 @@
 import test_tabs { BrowserTab, css, open_blank_tab, open_tab, wait }
 import ../doodle
-import ../helpers { Spot, draw, drop, has_ink, in_a, open_page }
+import ../helpers {
+  Key, copied_link, draw, drop, has_ink, in_a, link_to, open_page, other_drop, reload, remembered,
+  store_pattern, stored_pattern,
+}
 import ../rules/drawing { Drawing, Mark, Pen, max_frame }
 
 with test_tabs
-
-const own_drop: Spot = (-30.0, 20.0)
 
 // The address of a pattern with one drop, whose mirror A is a second slow.
 fn friends_link() -> Text {
   tab = open_page(browser: "friend")
   tab.type("Delay of mirror A", "60")
   draw(tab, [drop])
-  tab.click("Copy link")
-  link = tab.copied() else panic("nothing was copied")
+  link = copied_link(tab)
   tab.close()
-  "/#{link.cut('#').1 else ""}"
-}
-
-fn reload(tab: BrowserTab) {
-  tab.reload()
-  wait(100ms)
+  link
 }
 
 test "a pattern and its mirrors are still there after a reload" {
@@ -44,44 +39,36 @@ test "a link replays its pattern in another browser" {
 test "looking at a link doesn't lose the person's own pattern" {
   link = friends_link()
   tab = open_page()
-  draw(tab, [own_drop])
+  draw(tab, [other_drop])
   other = open_tab(link)
-  expect has_ink(other, drop) and not has_ink(other, own_drop)
+  expect has_ink(other, drop) and not has_ink(other, other_drop)
   reload(tab)
-  expect has_ink(tab, own_drop)
+  expect has_ink(tab, other_drop)
   other.click("Undo")
-  expect has_ink(other, own_drop) and not has_ink(other, drop)
+  expect has_ink(other, other_drop) and not has_ink(other, drop)
 }
 
 test "what's added to a link's pattern outlasts a reload" {
   link = friends_link()
   tab = open_page()
   tab.visit(link)
-  draw(tab, [own_drop])
+  draw(tab, [other_drop])
   reload(tab)
-  expect has_ink(tab, drop) and has_ink(tab, own_drop)
+  expect has_ink(tab, drop) and has_ink(tab, other_drop)
 }
 
 test "a damaged link says so, and damaged storage gives the sample" {
   tab = open_tab("/#AQVQ")
   expect tab.has_text(css(".toast"), "damaged")
-  tab.store(:local, storage_key, "not a pattern")
+  tab.store(:local, Key.remembered.text, "not a pattern")
   tab.visit("/")
   expect tab.has_text(css(".caption"), "Your turn")
-}
-
-test "full storage is mentioned once, and drawing goes on" {
-  tab = open_page()
-  tab.set_storage_full(true)
-  draw(tab, [drop])
-  draw(tab, [own_drop])
-  expect tab.count(css(".toast"), showing: "won't remember") == 1 and has_ink(tab, own_drop)
 }
 
 test "a made-up link whose clock is at its limit can still be drawn on" {
   var late = Drawing()
   late.add(Mark { x: 0, y: 0, frame: max_frame, touch: :down, pen: Pen {} })
-  tab = open_tab("/#{pattern_code.encode(Pattern { drawing: late })}")
+  tab = open_tab(link_to(Pattern { drawing: late }))
   tab.press_in("Frame", "end")
   draw(tab, [drop])
   wait(100ms)
@@ -108,12 +95,12 @@ test "what's drawn while a link is open in another tab isn't lost when the link 
   link = friends_link()
   own = open_page()
   other = open_tab(link)
-  draw(own, [own_drop])
+  draw(own, [other_drop])
   own.close()
   other.type("Size", "105")
   other.click("Bring it back")
   reload(other)
-  expect has_ink(other, own_drop) and not has_ink(other, drop)
+  expect has_ink(other, other_drop) and not has_ink(other, drop)
 }
 
 // Every way to change a pattern.
@@ -121,7 +108,7 @@ type Change = stroke | shape | size | delay | tint | clear | surprise | undo | r
 
 fn make(tab: BrowserTab, change: Change) {
   match change {
-    :stroke => draw(tab, [own_drop])
+    :stroke => draw(tab, [other_drop])
     :shape => tab.click("Square")
     :size => tab.type("Size", "150")
     :delay => tab.type("Delay of mirror B", "3")
@@ -143,33 +130,33 @@ test "a change that overwrites any pattern but the one it was made to offers tha
   expect not tab.is_visible("Bring it back")
 
   // A tab that was frozen meanwhile doesn't even hear of another's work.
-  theirs = pattern_code.encode(doodle.surprise(1))
-  tab.store(:local, storage_key, theirs, is_heard: false)
+  theirs = doodle.surprise(1)
+  store_pattern(tab, :remembered, theirs, is_heard: false)
   make(tab, change)
-  changed = tab.stored(:local, storage_key)
+  changed = remembered(tab)
   expect changed != theirs
   tab.click("Bring it back")
-  expect tab.stored(:local, storage_key) == theirs and not tab.is_visible("Bring it back")
+  expect remembered(tab) == theirs and not tab.is_visible("Bring it back")
   tab.click("Undo")
-  expect tab.stored(:local, storage_key) == changed
+  expect remembered(tab) == changed
 }
 
 test "the offer of the person's own pattern outlasts an hour, later changes and later offers" {
   set_time_limit(120s)
   tab = open_page()
-  draw(tab, [own_drop])
-  own = tab.stored(:local, storage_key)
-  tab.visit("/#{pattern_code.encode(doodle.surprise(1))}")
+  draw(tab, [other_drop])
+  own = remembered(tab)
+  tab.visit(link_to(doodle.surprise(1)))
   tab.click("Clear")
   tab.click("Undo")
-  tab.store(:local, storage_key, pattern_code.encode(doodle.surprise(2)))
+  store_pattern(tab, :remembered, doodle.surprise(2))
   tab.click("Clear")
   wait(1h)
   expect tab.count("Bring it back") == 2
 
   // The newest is at the top.
   tab.click(css(".toast:last-of-type button", text: "Bring it back"))
-  expect tab.stored(:local, storage_key) == own
+  expect remembered(tab) == own
 }
 
 // A pattern that took far longer to draw than the four seconds that a reload replays.
@@ -180,28 +167,25 @@ fn long_pattern() -> Pattern {
 }
 
 test "the person's own link replays all of their pattern" {
-  code = pattern_code.encode(long_pattern())
-  open_tab("/").store(:local, storage_key, code)
-  expect open_tab("/#{code}").value("Frame") == "0"
+  store_pattern(open_tab("/"), :remembered, long_pattern())
+  expect open_tab(link_to(long_pattern())).value("Frame") == "0"
 }
 
 test "a link plays from its first frame and stores nothing, whatever the browser had before" {
   set_time_limit(120s)
-  link = "/#{pattern_code.encode(long_pattern())}"
-  remembered: Pattern? = each(none, some(long_pattern()), some(doodle.surprise(1)))
-  stored = remembered.map(pattern => pattern_code.encode(pattern))
+  before: Pattern? = each(none, some(long_pattern()), some(doodle.surprise(1)))
   tab = open_blank_tab()
-  tab.store(:local, storage_key, stored)
+  if before is some(pattern) { store_pattern(tab, :remembered, pattern) }
   is_page_open = each(true, false)
   if is_page_open {
     tab.visit("/")
     tab.type("Frame", "5")
   }
 
-  tab.visit(link)
+  tab.visit(link_to(long_pattern()))
   expect tab.value("Frame") == "0" and tab.is_visible("Pause")
-  expect tab.stored(:local, storage_key) == stored
+  expect stored_pattern(tab, :remembered) == before
 
   // There's something to undo just if the link has taken another pattern's place.
-  expect tab.is_enabled("Undo") == (remembered != long_pattern())
+  expect tab.is_enabled("Undo") == (before != long_pattern())
 }

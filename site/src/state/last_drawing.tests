@@ -1,17 +1,12 @@
 import random
-import test_tabs { BrowserTab, css, open_blank_tab, open_tab, wait }
+import test_tabs { BrowserTab, open_blank_tab, open_tab, wait }
 import ../doodle
-import ../helpers { Spot, draw, drop, has_ink, open_page }
-import ../pattern { Pattern }
-import ../pattern_code
-import ../rules/drawing { Mark, Pen }
-import ./visits { brought_back, link_to, open_still, quota, reload, remembered }
+import ../helpers {
+  brought_back, draw, drop, finger_down, has_ink, line, link_to, offers_last, open_page, open_still,
+  reload, remembered, store_pattern,
+}
 
 with test_tabs
-
-const line: List<Spot> = [(-40.0, 30.0), (-30.0, 30.0), (-20.0, 30.0)]
-
-fn is_offered(tab: BrowserTab) -> Bool { tab.is_visible("Last drawing") }
 
 test "a drawing outlasts surprises and reloads, with its shape and its mirrors" {
   set_time_limit(120s)
@@ -31,10 +26,10 @@ test "a drawing outlasts surprises and reloads, with its shape and its mirrors" 
 
   tab.click("Last drawing")
   wait(500ms)
-  expect remembered(tab) == drawn and has_ink(tab, line[1]) and not is_offered(tab)
+  expect remembered(tab) == drawn and has_ink(tab, line[1]) and not offers_last(tab)
   expect tab.value("Delay of mirror A") == "10" and tab.is_visible("Delay of mirror D")
   tab.click("Undo")
-  expect remembered(tab) == surprise and is_offered(tab) and tab.is_disabled("Undo")
+  expect remembered(tab) == surprise and offers_last(tab) and tab.is_disabled("Undo")
 }
 
 test "a cleared drawing outlasts a reload, and changes places with the next" {
@@ -58,7 +53,7 @@ test "a surprise that nobody drew on isn't kept" {
   tab.click("Surprise me")
   tab.click("Clear")
   reload(tab)
-  expect not is_offered(tab)
+  expect not offers_last(tab)
 }
 
 test "erasing the only ink keeps the drawing, as Clear does" {
@@ -212,7 +207,7 @@ fn take_step(tab: BrowserTab, step: Step, count: Int, edit expected: Expected) {
       expected.done.push(expected.showing)
       expected.show(later)
     }
-    :last_drawing => if is_offered(tab) {
+    :last_drawing => if offers_last(tab) {
       tab.click("Last drawing")
       pattern = copy expected.kept else panic("it's offered")
       expected.step(Seen { pattern, is_drawn_on: true, is_replacement: true }, is_change: false)
@@ -234,7 +229,7 @@ test "whatever is done, the last pattern that was drawn on and replaced is the o
     take_step(tab, step, count, edit expected)
     if tab.is_visible("Bring it back") { tab.click("Dismiss") }
     expect remembered(tab) == expected.remembered.pattern
-    expect is_offered(tab) == (expected.kept is some(kept) and kept != expected.showing.pattern)
+    expect offers_last(tab) == (expected.kept is some(kept) and kept != expected.showing.pattern)
   }
 }
 
@@ -257,10 +252,10 @@ test "a pattern that an older page remembered counts as drawn on, unless it's em
   way = each(Replacing.all)
   tab = open_still()
   tab.click("Surprise me")
-  tab.store(:local, "kaleidoscope", pattern_code.encode(doodle.surprise(2)))
+  store_pattern(tab, :remembered, doodle.surprise(2))
   reload(tab)
   replace_by(tab, way)
-  tab.store(:local, "kaleidoscope", pattern_code.encode(Pattern {}))
+  store_pattern(tab, :remembered, Pattern {})
   reload(tab)
   replace_by(tab, way)
   expect brought_back(tab) == doodle.surprise(2)
@@ -284,9 +279,9 @@ test "a tab offers what another has kept, and doesn't put back what it kept itse
   first = open_still()
   second = open_still()
   draw(first, line)
-  expect not is_offered(second)
+  expect not offers_last(second)
   first.click("Clear")
-  expect is_offered(second)
+  expect offers_last(second)
   draw(second, [drop])
   newer = remembered(second)
   second.click("Clear")
@@ -298,79 +293,10 @@ test "a drawing that's replaced in the middle of its first stroke is kept" {
   set_time_limit(120s)
   tab = open_still()
   tab.click("Clear")
-  helpers.finger_down(tab, drop, 1)
+  finger_down(tab, drop, 1)
   replace_by(tab, each(Replacing.clear, Replacing.surprise))
   tab.finger_up()
   expect brought_back(tab).drawing.marks.map(mark => mark.touch) == [:down, :up]
-}
-
-test "storage that refuses everything doesn't lose the drawing that it has kept" {
-  set_time_limit(120s)
-  tab = open_still()
-  draw(tab, line)
-  drawn = remembered(tab)
-  tab.click("Clear")
-  tab.set_storage_full(true)
-  tab.click("Surprise me")
-  reload(tab)
-  tab.set_storage_full(false)
-  expect brought_back(tab) == drawn
-}
-
-test "a drawing that's replaced while storage is full is kept once there's room" {
-  set_time_limit(120s)
-  tab = open_still()
-  draw(tab, line)
-  drawn = remembered(tab)
-  tab.set_storage_full(true)
-  tab.click("Surprise me")
-  expect tab.count(css(".toast"), showing: "won't remember") == 1 and is_offered(tab)
-  tab.set_storage_full(false)
-  tab.click("Surprise me")
-  expect brought_back(tab) == drawn
-}
-
-fn use_up_the_room(tab: BrowserTab) {
-  // The turns give up their room to any pattern.
-  tab.store(:local, "kaleidoscope.turns", none)
-  used = tab.stored_keys(:local).sum(key => key.size + (tab.stored(:local, key) else "").size)
-  tab.store(:local, "x", "x".repeat(quota - used - 1))
-}
-
-test "a pattern that needs the kept drawing's room takes it, and the page says so" {
-  set_time_limit(120s)
-  tab = open_still()
-  draw(tab, line)
-  tab.click("Clear")
-  use_up_the_room(tab)
-
-  // A surprise wouldn't fit even by itself, so nothing is given up for it.
-  tab.click("Surprise me")
-  expect tab.has_text(css(".toast"), "won't remember")
-  reload(tab)
-  expect is_offered(tab)
-
-  draw(tab, [drop])
-  expect tab.has_text(css(".toast"), "no room to keep your last drawing") and is_offered(tab)
-  reload(tab)
-  expect remembered(tab).drawing.marks.size == 2 and not is_offered(tab)
-}
-
-test "with room for only one, a surprise is remembered before the drawing that it replaces" {
-  set_time_limit(120s)
-  var drawn = Pattern {}
-  for _ in 0..400 {
-    drawn.drawing.add(Mark { x: 0, y: 0, frame: 0, touch: :move, pen: Pen {} })
-  }
-
-  tab = open_still()
-  tab.store(:local, "kaleidoscope", pattern_code.encode(drawn))
-  reload(tab)
-  use_up_the_room(tab)
-  tab.click("Surprise me")
-  expect remembered(tab) != drawn and tab.has_text(css(".toast"), "no room to keep")
-  tab.click("Last drawing")
-  expect remembered(tab) == drawn
 }
 
 test "the button fits a narrow phone, and moves no other when it appears" {

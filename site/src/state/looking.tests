@@ -1,12 +1,12 @@
 // Looking at links, and at the drawings that the browser has, loses none of them.
 import random
-import ../doodle
-import ../pattern { Pattern }
-import ../pattern_code
-import ./visits {
-  brought_back, draw_in, draw_two, link_to, open_still, reload, remembered, showing, stored_last,
-}
 import test_tabs { BrowserTab, css }
+import ../doodle
+import ../helpers {
+  brought_back, draw_in, draw_two, link_to, offers_last, open_still, reload, remembered, showing,
+  store_pattern, stored_pattern,
+}
+import ../pattern { Pattern }
 
 with test_tabs
 
@@ -86,7 +86,7 @@ test "undoing a change to a link takes it out of the remembered pattern too" {
   tab.visit(link_to(doodle.surprise(1)))
   if each(true, false) { _ = draw_in(tab, :sky) } else { tab.click("Clear") }
   tab.click("Undo")
-  expect remembered(tab) == doodle.surprise(1) and stored_last(tab) == violet
+  expect remembered(tab) == doodle.surprise(1) and stored_pattern(tab, :last) == violet
 }
 
 test "Bring it back changes nothing if that pattern is already back" {
@@ -97,7 +97,7 @@ test "Bring it back changes nothing if that pattern is already back" {
   with_sky = draw_in(tab, :sky)
   tab.click("Last drawing")
   tab.click("Bring it back")
-  expect showing(tab) == violet and tab.is_visible("Last drawing")
+  expect showing(tab) == violet and offers_last(tab)
 
   // It has added no step, so one Undo takes back Last drawing.
   tab.click("Undo")
@@ -114,7 +114,7 @@ test "nor does Last drawing, in a frozen tab whose pattern another has kept" {
   tab = open_still()
   (_, violet) = draw_two(tab)
   reload(tab)
-  tab.store(:local, "kaleidoscope.last", pattern_code.encode(violet), is_heard: false)
+  store_pattern(tab, :last, violet, is_heard: false)
   tab.click("Last drawing")
   expect showing(tab) == violet and tab.is_disabled("Undo")
 }
@@ -142,7 +142,7 @@ test "no run of links, Undo, Redo and bringing back, in one tab or two, loses ei
       :link => tab.visit(link_to(rng.sample(links, 1)[0]))
       :undo => tab.press("ctrl+z")
       :redo => tab.press("ctrl+shift+z")
-      :last_drawing => if tab.is_visible("Last drawing") { tab.click("Last drawing") }
+      :last_drawing => if offers_last(tab) { tab.click("Last drawing") }
       :bring_it_back => if tab.count("Bring it back") > 0 {
         offer = 1 + rng.below(tab.count("Bring it back"))
         tab.press_in(css(".toast:nth-of-type({offer}) button", text: "Bring it back"), "enter")
@@ -150,7 +150,7 @@ test "no run of links, Undo, Redo and bringing back, in one tab or two, loses ei
       :reload => tab.reload()
     }
 
-    (present, last) = (remembered(tab), stored_last(tab))
+    (present, last) = (remembered(tab), stored_pattern(tab, :last))
     expect (present == violet and last == leaf) or (present == leaf and last == violet)
   }
 }

@@ -1,8 +1,9 @@
 import test_tabs { BrowserTab, css, open_blank_tab, open_tab, wait }
-import ../helpers { Spot, draw, drop, has_ink, in_a, in_b, open_page }
+import ../helpers {
+  Spot, draw, drop, has_ink, in_a, in_b, link_to, open_page, other_drop, point_at,
+}
 import ../pattern { Pattern }
-import ../pattern_code
-import ../rules/drawing { Drawing, Frame, Mark, Pen }
+import ../rules/drawing { Drawing, Mark, Pen }
 
 with test_tabs
 
@@ -72,7 +73,7 @@ test "time spent thinking isn't replayed" {
   tab.type("Delay of mirror A", "0")
   draw(tab, [drop])
   wait(1m)
-  draw(tab, [(-30.0, 20.0)])
+  draw(tab, [other_drop])
   wait(1m)
   expect tab.texts(css(".counter")) == ["60 / 60"]
 }
@@ -81,19 +82,19 @@ test "drawing in a paused replay adds to the end of the drawing" {
   tab = open_page()
   draw(tab, [drop])
   wait(3s)
-  draw(tab, [(-30.0, 20.0)])
+  draw(tab, [other_drop])
   tab.type("Frame", "5")
-  expect not has_ink(tab, (-30.0, 20.0))
+  expect not has_ink(tab, other_drop)
   draw(tab, [(0.0, -40.0)])
   wait(100ms)
-  expect has_ink(tab, (-30.0, 20.0)) and has_ink(tab, (0.0, -40.0)) and tab.is_visible("Pause")
+  expect has_ink(tab, other_drop) and has_ink(tab, (0.0, -40.0)) and tab.is_visible("Pause")
 }
 
 test "a loop starts again after a rest, but not under the pen" {
   tab = open_page()
   tab.type("Delay of mirror A", "0")
   tab.click("Loop")
-  helpers.point_at(tab, drop)
+  point_at(tab, drop)
   tab.pointer_down()
   wait(2700ms)
   expect frame_of(tab) == 30
@@ -108,7 +109,7 @@ test "a loop starts again after a rest, but not under the pen" {
 fn link_with_mark_at(frame: Frame) -> Text {
   var drawing = Drawing()
   drawing.add(Mark { x: 0, y: 0, frame, touch: :down, pen: Pen {} })
-  "/#{pattern_code.encode(Pattern { drawing })}"
+  link_to(Pattern { drawing })
 }
 
 test "with less motion, a link opens finished on a wide screen, and stays so at a smaller size" {

@@ -1,11 +1,13 @@
-// What the page says when storage has no room.
+// What the page keeps, and what it says, when storage has no room.
 import random
 import test_tabs { BrowserTab, css }
 import ../doodle
-import ../helpers { draw, drop, finger_down, finger_move }
-import ../pattern_code
-import ../rules/drawing { Ink }
-import ./visits { draw_in, open_still, quota, remembered, showing }
+import ../helpers {
+  Key, brought_back, draw, draw_in, drop, finger_down, finger_move, has_ink, line, offers_last,
+  open_page, open_still, other_drop, reload, remembered, showing, store_pattern,
+}
+import ../pattern { Pattern }
+import ../rules/drawing { Ink, Mark, Pen }
 
 with test_tabs
 
@@ -19,10 +21,15 @@ fn take_warnings(tab: BrowserTab) -> List<Warning> {
   present + last
 }
 
-fn open_with_room(characters: Int) -> BrowserTab {
-  tab = open_still()
-  tab.store(:local, "x", "x".repeat(quota - characters - 1))
-  tab
+// Chromium has room for this many characters of keys and values.
+const quota = 5 * 1024 * 1024
+
+// Fills storage until patterns have only this many more characters.
+fn leave_room(tab: BrowserTab, characters: Int) {
+  // The drawings' order gives up its room to any pattern.
+  tab.store(:local, Key.order.text, none)
+  used = tab.stored_keys(:local).sum(key => key.size + (tab.stored(:local, key) else "").size)
+  tab.store(:local, "x", "x".repeat(quota - used - characters - 1))
 }
 
 // It has 202 marks, since a test's finger gets to each place in eight moves.
@@ -38,7 +45,8 @@ fn draw_long(tab: BrowserTab, ink: Ink) {
 
 test "the page warns again if the last drawing doesn't fit, after others have" {
   set_time_limit(120s)
-  tab = open_with_room(1500)
+  tab = open_still()
+  leave_room(tab, 1500)
   draw_long(tab, :leaf)
   tab.click("Surprise me")
   expect take_warnings(tab) == [:last]
@@ -57,7 +65,8 @@ test "the page warns again if the last drawing doesn't fit, after others have" {
 
 test "the page warns again if the present pattern doesn't fit, after another has" {
   set_time_limit(120s)
-  tab = open_with_room(600)
+  tab = open_still()
+  leave_room(tab, 600)
   draw_long(tab, :leaf)
   expect take_warnings(tab) == [:present]
   tab.click("Undo")
@@ -101,6 +110,76 @@ test "the page warns again after another tab has stored a last drawing" {
     draw(tab, [drop])
     tab.click("Clear")
     expect take_warnings(tab).has(:last)
-    tab.store(:local, "kaleidoscope.last", pattern_code.encode(doodle.surprise(seed)))
+    store_pattern(tab, :last, doodle.surprise(seed))
   }
+}
+
+test "full storage is mentioned once, and drawing goes on" {
+  tab = open_page()
+  tab.set_storage_full(true)
+  draw(tab, [drop])
+  draw(tab, [other_drop])
+  expect tab.count(css(".toast"), showing: "won't remember") == 1 and has_ink(tab, other_drop)
+}
+
+test "storage that refuses everything doesn't lose the drawing that it has kept" {
+  set_time_limit(120s)
+  tab = open_still()
+  draw(tab, line)
+  drawn = remembered(tab)
+  tab.click("Clear")
+  tab.set_storage_full(true)
+  tab.click("Surprise me")
+  reload(tab)
+  tab.set_storage_full(false)
+  expect brought_back(tab) == drawn
+}
+
+test "a drawing that's replaced while storage is full is kept once there's room" {
+  set_time_limit(120s)
+  tab = open_still()
+  draw(tab, line)
+  drawn = remembered(tab)
+  tab.set_storage_full(true)
+  tab.click("Surprise me")
+  expect tab.count(css(".toast"), showing: "won't remember") == 1 and offers_last(tab)
+  tab.set_storage_full(false)
+  tab.click("Surprise me")
+  expect brought_back(tab) == drawn
+}
+
+test "a pattern that needs the kept drawing's room takes it, and the page says so" {
+  set_time_limit(120s)
+  tab = open_still()
+  draw(tab, line)
+  tab.click("Clear")
+  leave_room(tab, 0)
+
+  // A surprise wouldn't fit even by itself, so nothing is given up for it.
+  tab.click("Surprise me")
+  expect tab.has_text(css(".toast"), "won't remember")
+  reload(tab)
+  expect offers_last(tab)
+
+  draw(tab, [drop])
+  expect tab.has_text(css(".toast"), "no room to keep your last drawing") and offers_last(tab)
+  reload(tab)
+  expect remembered(tab).drawing.marks.size == 2 and not offers_last(tab)
+}
+
+test "with room for only one, a surprise is remembered before the drawing that it replaces" {
+  set_time_limit(120s)
+  var drawn = Pattern {}
+  for _ in 0..400 {
+    drawn.drawing.add(Mark { x: 0, y: 0, frame: 0, touch: :move, pen: Pen {} })
+  }
+
+  tab = open_still()
+  store_pattern(tab, :remembered, drawn)
+  reload(tab)
+  leave_room(tab, 0)
+  tab.click("Surprise me")
+  expect remembered(tab) != drawn and tab.has_text(css(".toast"), "no room to keep")
+  tab.click("Last drawing")
+  expect remembered(tab) == drawn
 }

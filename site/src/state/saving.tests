@@ -1,8 +1,7 @@
 import test_tabs { BrowserTab, open_tab, wait }
-import ../helpers { Spot, draw, drop, is_ink, open_page }
+import ../helpers { Spot, draw, drop, is_ink, link_to, open_page, other_drop }
 import ../model { Model }
 import ../pattern { Pattern }
-import ../pattern_code
 import ../picture { Picture }
 import ../rules/cell { Shape }
 import ../rules/drawing { Drawing, Mark, Pen, max_marks }
@@ -46,7 +45,7 @@ test "a picture saved mid-ripple has every copy, and no guides" {
   is_same = saved(tab) == mid_ripple
   expect is_same
 
-  draw(tab, [(-30.0, 20.0)])
+  draw(tab, [other_drop])
   has_changed = saved(tab) != mid_ripple
   expect has_changed
 }
@@ -57,7 +56,7 @@ test "a picture has nothing of an ink that was erased" {
   draw(tab, [drop])
   before = saved(tab)
   tab.click("Rose")
-  draw(tab, [(-30.0, 20.0), drop])
+  draw(tab, [other_drop, drop])
   tab.click("Erase this ink")
   is_same = saved(tab) == before
   expect is_same
@@ -72,7 +71,7 @@ fn has_ink(picture: Picture, spot: Spot) -> Bool {
 
 // It's saved as soon as the link opens, when the screen has hardly any of it.
 fn expect_whole_picture(pattern: Pattern) {
-  tab = open_tab("/#{pattern_code.encode(pattern)}")
+  tab = open_tab(link_to(pattern))
   tab.type("Frame", "0")
   picture = Picture(saved(tab))
   side = 2.0 * F64(pattern.zoom)

@@ -1,9 +1,7 @@
 import test_tabs { wait }
-import ../helpers { Spot, draw, drop, finger_down, finger_move, has_ink, in_a, open_page }
+import ../helpers { draw, drop, finger_down, finger_move, has_ink, in_a, open_page, other_drop }
 
 with test_tabs
-
-const other_drop: Spot = (-30.0, 20.0)
 
 test "undo takes a stroke out of every copy, and redo puts it back" {
   tab = open_page()

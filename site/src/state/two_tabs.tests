@@ -2,10 +2,12 @@
 import random
 import test_tabs { BrowserTab }
 import ../doodle
+import ../helpers {
+  Key, brought_back, draw_in, draw_two, offers_last, open_still, reload, remembered, store_pattern,
+  stored_pattern,
+}
 import ../pattern { Pattern }
-import ../pattern_code
 import ../rules/drawing { Ink }
-import ./visits { brought_back, draw_in, draw_two, open_still, reload, remembered, stored_last }
 
 with test_tabs
 
@@ -50,7 +52,7 @@ test "if storage doesn't have the drawings' order, the remembered one is the new
   set_time_limit(120s)
   first = open_still()
   (_, violet) = draw_two(first)
-  first.store(:local, "kaleidoscope.turns", each(none, some("2 x=y =")))
+  first.store(:local, Key.order.text, each(none, some("2 x=y =")))
   second = open_still()
   if each(true, false) { reload(first) }
   first.click("Last drawing")
@@ -63,7 +65,7 @@ test "a drawing from an older page's tab, or from after storage was emptied, cou
   first = open_still()
   _ = draw_two(first)
   if each(true, false) {
-    first.store(:local, "kaleidoscope", pattern_code.encode(doodle.surprise(1)))
+    store_pattern(first, :remembered, doodle.surprise(1))
   } else {
     for key in first.stored_keys(:local) { first.store(:local, key, none) }
     _ = draw_in(open_still(), :sky)
@@ -78,7 +80,7 @@ test "a drawing doesn't give way to an older one that was stored without taking 
   set_time_limit(120s)
   tab = open_still()
   (leaf, violet) = draw_two(tab)
-  tab.store(:local, "kaleidoscope", pattern_code.encode(leaf))
+  store_pattern(tab, :remembered, leaf)
   tab.click("Clear")
   expect brought_back(tab) == violet
 }
@@ -91,7 +93,7 @@ test "Last drawing keeps the drawing that it replaces, and not another tab's old
   second = open_still()
   first.click("Undo")
   second.click("Last drawing")
-  expect remembered(second) == leaf and stored_last(second) == whole
+  expect remembered(second) == leaf and stored_pattern(second, :last) == whole
 }
 
 type Step = stroke | size | erase | clear | surprise | undo | redo | last_drawing | reload
@@ -107,7 +109,7 @@ fn take_step(tab: BrowserTab, step: Step, ink: Ink, edit made: List<Pattern>) {
     :surprise => tab.press("n")
     :undo => tab.press("ctrl+z")
     :redo => tab.press("ctrl+shift+z")
-    :last_drawing => if tab.is_visible("Last drawing") { tab.click("Last drawing") }
+    :last_drawing => if offers_last(tab) { tab.click("Last drawing") }
     :reload => tab.reload()
   }
 
@@ -126,21 +128,19 @@ test "whatever the other tab has done meanwhile, Clear and Surprise me keep the 
   idle = open_still()
   likelier: List<Step> = [:stroke, :stroke, :clear, :undo, :undo, :undo, :last_drawing]
   for _ in 0..6 {
-    showing = remembered(idle)
+    shown = remembered(idle)
     var is_behind = false
     for _ in 0..1 + rng.below(5) {
       step = rng.sample(likelier + Step.all, 1)[0]
       take_step(busy, step, rng.sample(Ink.all, 1)[0], edit made)
-      if remembered(busy) != showing { is_behind = true }
+      if remembered(busy) != shown { is_behind = true }
     }
 
     if not is_behind { continue }
-    (present, last) = (remembered(idle), stored_last(idle))
-    newest = copy made.last_where(it => it == showing or it == present or it == last)
-    idle.click(
-      if showing.drawing.is_empty() or rng.below(2) == 0 { "Surprise me" } else { "Clear" }
-    )
-    expect stored_last(idle) == newest
+    (present, last) = (remembered(idle), stored_pattern(idle, :last))
+    newest = copy made.last_where(it => it == shown or it == present or it == last)
+    idle.click(if shown.drawing.is_empty() or rng.below(2) == 0 { "Surprise me" } else { "Clear" })
+    expect stored_pattern(idle, :last) == newest
 
     // The busy tab keeps its history, and both end up showing the same drawing.
     take_step(busy, :stroke, rng.sample(Ink.all, 1)[0], edit made)

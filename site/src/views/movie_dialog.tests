@@ -1,13 +1,12 @@
 import test_tabs { BrowserTab, becomes_true, css, open_tab, role, wait }
-import ../helpers { Spot, draw, drop, is_ink, open_page }
+import ../helpers { Spot, draw, drop, is_ink, link_to, open_page }
 import ../movie/movie { drops }
 import ../pattern { Pattern }
-import ../pattern_code
 
 with test_tabs
 
 fn open_dialog(pattern: Pattern) -> BrowserTab {
-  tab = open_tab("/#{pattern_code.encode(pattern)}")
+  tab = open_tab(link_to(pattern))
   tab.set_frame_rate(20)
   tab.type("Frame", "0")
   tab.click("Save movie")
