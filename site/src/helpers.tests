@@ -1,5 +1,6 @@
 // The steps that page tests share. One that only a single file needs stays in that file.
-import test_tabs { BrowserTab, TestColor, css, open_blank_tab, open_tab, wait }
+import test_tabs { BrowserTab, TestColor, css, open_blank_tab, open_tab, role, wait }
+import ./doodle
 import ./pattern { Pattern }
 import ./pattern_code
 import ./rules/drawing { Ink }
@@ -78,6 +79,11 @@ pub fn draw(tab: BrowserTab, spots: [Spot]) {
   tab.pointer_up()
 }
 
+pub fn erase(tab: BrowserTab, ink: Ink) {
+  tab.click(role(:radio, ink.label))
+  tab.click("Erase this ink")
+}
+
 pub fn color_at(tab: BrowserTab, spot: Spot) -> TestColor {
   (x, y) = on_canvas(tab, spot)
   tab.color_at(css("canvas"), x, y)
@@ -97,6 +103,16 @@ pub fn copied_link(tab: BrowserTab) -> Text {
   tab.click("Copy link")
   link = tab.copied() else panic("nothing was copied")
   "/#{link.cut('#').1 else panic("a link has a code")}"
+}
+
+// The address of a pattern with one drop, whose mirror A is a second slow.
+pub fn friends_link() -> Text {
+  tab = open_page(browser: "friend")
+  tab.type("Delay of mirror A", "60")
+  draw(tab, [drop])
+  link = copied_link(tab)
+  tab.close()
+  link
 }
 
 pub fn showing(tab: BrowserTab) -> Pattern {
@@ -145,4 +161,18 @@ pub fn draw_two(tab: BrowserTab) -> (Pattern, Pattern) {
   leaf = draw_in(tab, :leaf)
   tab.click("Clear")
   (leaf, draw_in(tab, :violet))
+}
+
+// Every way to put another pattern in a drawing's place.
+pub type Replacing = clear | surprise | changed_link
+
+pub fn replace_by(tab: BrowserTab, way: Replacing) {
+  match way {
+    :clear => tab.press("c")
+    :surprise => tab.press("n")
+    :changed_link => {
+      tab.visit(link_to(doodle.surprise(1)))
+      tab.type("Size", "150")
+    }
+  }
 }

@@ -1,7 +1,8 @@
 import test_tabs { BrowserTab, css, open_tab, role, wait }
+import ../doodle
 import ../helpers {
-  Spot, color_at, copied_link, draw, finger_down, finger_move, has_ink, offers_last, open_page,
-  remembered, showing, store_pattern,
+  Spot, brought_back, color_at, copied_link, draw, drop, erase, finger_down, finger_move, has_ink,
+  line, link_to, offers_last, open_page, open_still, reload, remembered, showing, store_pattern,
 }
 import ../model { Model }
 import ../pattern { Pattern }
@@ -45,11 +46,6 @@ fn open_with(pattern: Pattern) -> BrowserTab {
   tab.reload()
   tab.set_frame_rate(20)
   tab
-}
-
-fn erase(tab: BrowserTab, ink: Ink) {
-  tab.click(role(:radio, ink.label))
-  tab.click("Erase this ink")
 }
 
 fn copies_of(place: Place) -> List<Spot> {
@@ -221,4 +217,44 @@ test "the help tells of erasing, and still fits the window" {
   (whole, title) = (tab.bounding_box(role(:dialog)), tab.bounding_box(css("dialog h2")))
   buttons = tab.bounding_box(css("dialog footer"))
   expect whole.y < title.y and buttons.y + buttons.height < whole.y + whole.height
+}
+
+test "erasing the only ink keeps the drawing, as Clear does" {
+  tab = open_page()
+  draw(tab, line)
+  draw(tab, line.map(spot => (spot.0, 0.0)))
+  drawn = remembered(tab)
+  tab.click("Erase this ink")
+  expect not has_ink(tab, line[1]) and not has_ink(tab, (line[1].0, 0.0))
+  expect tab.is_disabled("Clear") and brought_back(tab) == drawn
+  wait(500ms)
+  expect has_ink(tab, line[1]) and has_ink(tab, (line[1].0, 0.0))
+}
+
+test "erasing from a surprise or a link doesn't count as drawing on it, even after a reload" {
+  set_time_limit(120s)
+  tab = open_still()
+  draw(tab, line)
+  drawn = remembered(tab)
+  is_link = each(false, true)
+  if is_link { tab.visit(link_to(doodle.surprise(1))) } else { tab.click("Surprise me") }
+  whole = if is_link { doodle.surprise(1) } else { remembered(tab) }
+  erase(tab, whole.drawing.marks[0].pen.ink)
+  expect 0 < remembered(tab).drawing.marks.size < whole.drawing.marks.size
+  if each(false, true) { reload(tab) }
+  tab.click("Surprise me")
+  expect brought_back(tab) == drawn
+}
+
+test "erasing one ink of several leaves the last drawing alone, and what's left is still drawn on" {
+  tab = open_still()
+  draw(tab, line)
+  first = remembered(tab)
+  tab.click("Clear")
+  draw(tab, line.reversed())
+  tab.click("Rose")
+  draw(tab, [drop])
+  tab.click("Erase this ink")
+  left = remembered(tab)
+  expect brought_back(tab) == first and brought_back(tab) == left
 }

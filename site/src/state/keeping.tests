@@ -1,22 +1,12 @@
-import test_tabs { BrowserTab, css, open_blank_tab, open_tab, wait }
+// The pattern that the browser remembers, and the offer to bring back one that was overwritten.
+import test_tabs { BrowserTab, css, open_tab, wait }
 import ../doodle
 import ../helpers {
-  Key, copied_link, draw, drop, has_ink, in_a, link_to, open_page, other_drop, reload, remembered,
-  store_pattern, stored_pattern,
+  Key, Replacing, brought_back, draw, draw_in, drop, has_ink, in_a, link_to, offers_last, open_page,
+  open_still, other_drop, reload, remembered, replace_by, showing, store_pattern,
 }
-import ../rules/drawing { Drawing, Mark, Pen, max_frame }
 
 with test_tabs
-
-// The address of a pattern with one drop, whose mirror A is a second slow.
-fn friends_link() -> Text {
-  tab = open_page(browser: "friend")
-  tab.type("Delay of mirror A", "60")
-  draw(tab, [drop])
-  link = copied_link(tab)
-  tab.close()
-  link
-}
 
 test "a pattern and its mirrors are still there after a reload" {
   tab = open_page()
@@ -27,80 +17,25 @@ test "a pattern and its mirrors are still there after a reload" {
   expect has_ink(tab, drop) and tab.value("Tint of mirror D") == "35" and tab.is_disabled("Undo")
 }
 
-test "a link replays its pattern in another browser" {
-  tab = open_tab(friends_link())
-  tab.set_frame_rate(20)
-  wait(500ms)
-  expect has_ink(tab, drop) and not has_ink(tab, in_a)
-  wait(1s)
-  expect has_ink(tab, in_a)
-}
-
-test "looking at a link doesn't lose the person's own pattern" {
-  link = friends_link()
-  tab = open_page()
-  draw(tab, [other_drop])
-  other = open_tab(link)
-  expect has_ink(other, drop) and not has_ink(other, other_drop)
-  reload(tab)
-  expect has_ink(tab, other_drop)
-  other.click("Undo")
-  expect has_ink(other, other_drop) and not has_ink(other, drop)
-}
-
-test "what's added to a link's pattern outlasts a reload" {
-  link = friends_link()
-  tab = open_page()
-  tab.visit(link)
-  draw(tab, [other_drop])
-  reload(tab)
-  expect has_ink(tab, drop) and has_ink(tab, other_drop)
-}
-
-test "a damaged link says so, and damaged storage gives the sample" {
-  tab = open_tab("/#AQVQ")
-  expect tab.has_text(css(".toast"), "damaged")
+test "damaged storage gives the sample" {
+  tab = open_tab("/")
   tab.store(:local, Key.remembered.text, "not a pattern")
-  tab.visit("/")
+  reload(tab)
   expect tab.has_text(css(".caption"), "Your turn")
 }
 
-test "a made-up link whose clock is at its limit can still be drawn on" {
-  var late = Drawing()
-  late.add(Mark { x: 0, y: 0, frame: max_frame, touch: :down, pen: Pen {} })
-  tab = open_tab(link_to(Pattern { drawing: late }))
-  tab.press_in("Frame", "end")
-  draw(tab, [drop])
-  wait(100ms)
-  expect has_ink(tab, drop)
-}
-
-test "of two tabs that are open at once, the last to be changed is remembered" {
-  first = open_page()
-  second = open_tab("/")
-  first.type("Delay of mirror B", "1")
-  second.type("Delay of mirror C", "2")
-  first.type("Tint of mirror C", "15")
-
-  // Playing, and choosing a pen, change no pattern.
-  second.click("Loop")
-  second.click("Bold")
-  reload(second)
-  expect ["Delay of mirror B", "Delay of mirror C", "Tint of mirror C"].map(it => second.value(it))
-    == ["1", "0", "15"]
-}
-
-test "what's drawn while a link is open in another tab isn't lost when the link is changed" {
+test "a pattern that an older page remembered counts as drawn on, unless it's empty" {
   set_time_limit(120s)
-  link = friends_link()
-  own = open_page()
-  other = open_tab(link)
-  draw(own, [other_drop])
-  own.close()
-  other.type("Size", "105")
-  other.click("Bring it back")
-  reload(other)
-  expect has_ink(other, other_drop) and not has_ink(other, drop)
+  way = each(Replacing.all)
+  tab = open_still()
+  tab.click("Surprise me")
+  store_pattern(tab, :remembered, doodle.surprise(2))
+  reload(tab)
+  replace_by(tab, way)
+  store_pattern(tab, :remembered, Pattern {})
+  reload(tab)
+  replace_by(tab, way)
+  expect brought_back(tab) == doodle.surprise(2)
 }
 
 // Every way to change a pattern.
@@ -159,33 +94,22 @@ test "the offer of the person's own pattern outlasts an hour, later changes and 
   expect remembered(tab) == own
 }
 
-// A pattern that took far longer to draw than the four seconds that a reload replays.
-fn long_pattern() -> Pattern {
-  var drawing = Drawing()
-  drawing.add(Mark { x: 0, y: 0, frame: 1000, touch: :down, pen: Pen {} })
-  Pattern { drawing }
-}
-
-test "the person's own link replays all of their pattern" {
-  store_pattern(open_tab("/"), :remembered, long_pattern())
-  expect open_tab(link_to(long_pattern())).value("Frame") == "0"
-}
-
-test "a link plays from its first frame and stores nothing, whatever the browser had before" {
+test "Bring it back changes nothing if that pattern is already back" {
   set_time_limit(120s)
-  before: Pattern? = each(none, some(long_pattern()), some(doodle.surprise(1)))
-  tab = open_blank_tab()
-  if before is some(pattern) { store_pattern(tab, :remembered, pattern) }
-  is_page_open = each(true, false)
-  if is_page_open {
-    tab.visit("/")
-    tab.type("Frame", "5")
-  }
+  tab = open_still()
+  violet = draw_in(tab, :violet)
+  tab.visit(link_to(doodle.surprise(1)))
+  with_sky = draw_in(tab, :sky)
+  tab.click("Last drawing")
+  tab.click("Bring it back")
+  expect showing(tab) == violet and offers_last(tab)
 
-  tab.visit(link_to(long_pattern()))
-  expect tab.value("Frame") == "0" and tab.is_visible("Pause")
-  expect stored_pattern(tab, :remembered) == before
-
-  // There's something to undo just if the link has taken another pattern's place.
-  expect tab.is_enabled("Undo") == (before != long_pattern())
+  // It has added no step, so one Undo takes back Last drawing.
+  tab.click("Undo")
+  expect showing(tab) == with_sky
+  tab.click("Redo")
+  with_rose = draw_in(tab, :rose)
+  expect with_rose.drawing.without(:rose) == violet.drawing and with_rose != violet
+  reload(tab)
+  expect showing(tab) == with_rose and brought_back(tab) == with_sky
 }

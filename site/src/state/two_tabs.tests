@@ -1,15 +1,82 @@
-// Which drawing is kept when one tab has fallen behind another.
+// What two tabs share, and which drawing is kept when one has fallen behind the other.
 import random
-import test_tabs { BrowserTab }
+import test_tabs { BrowserTab, open_tab }
 import ../doodle
 import ../helpers {
-  Key, brought_back, draw_in, draw_two, offers_last, open_still, reload, remembered, store_pattern,
-  stored_pattern,
+  Key, Replacing, brought_back, draw, draw_in, draw_two, drop, friends_link, has_ink, line,
+  offers_last, open_page, open_still, other_drop, reload, remembered, replace_by, showing,
+  store_pattern, stored_pattern,
 }
 import ../pattern { Pattern }
 import ../rules/drawing { Ink }
 
 with test_tabs
+
+test "of two tabs that are open at once, the last to be changed is remembered" {
+  first = open_page()
+  second = open_tab("/")
+  first.type("Delay of mirror B", "1")
+  second.type("Delay of mirror C", "2")
+  first.type("Tint of mirror C", "15")
+
+  // Playing, and choosing a pen, change no pattern.
+  second.click("Loop")
+  second.click("Bold")
+  reload(second)
+  expect ["Delay of mirror B", "Delay of mirror C", "Tint of mirror C"].map(it => second.value(it))
+    == ["1", "0", "15"]
+}
+
+test "what's drawn while a link is open in another tab isn't lost when the link is changed" {
+  set_time_limit(120s)
+  link = friends_link()
+  own = open_page()
+  other = open_tab(link)
+  draw(own, [other_drop])
+  own.close()
+  other.type("Size", "105")
+  other.click("Bring it back")
+  reload(other)
+  expect has_ink(other, other_drop) and not has_ink(other, drop)
+}
+
+test "a tab offers what another has kept, and doesn't put back what it kept itself" {
+  set_time_limit(120s)
+  first = open_still()
+  second = open_still()
+  draw(first, line)
+  expect not offers_last(second)
+  first.click("Clear")
+  expect offers_last(second)
+  draw(second, [drop])
+  newer = remembered(second)
+  second.click("Clear")
+  first.click("Surprise me")
+  expect brought_back(first) == newer
+}
+
+test "Last drawing changes nothing in a frozen tab whose pattern another has kept" {
+  set_time_limit(120s)
+  tab = open_still()
+  (_, violet) = draw_two(tab)
+  reload(tab)
+  store_pattern(tab, :last, violet, is_heard: false)
+  tab.click("Last drawing")
+  expect showing(tab) == violet and tab.is_disabled("Undo")
+}
+
+test "a tab that's out of date doesn't lose a newer drawing, whether that's remembered or kept" {
+  set_time_limit(120s)
+  first = open_still()
+  draw(first, line)
+  second = open_still()
+  draw(second, [drop])
+  newer = remembered(second)
+  is_replaced_there = each(false, true)
+  if is_replaced_there { second.click("Clear") }
+  replace_by(first, each(Replacing.all))
+  expect brought_back(first) == newer
+}
 
 fn discard(tab: BrowserTab) { tab.click(each("Clear", "Surprise me")) }
 

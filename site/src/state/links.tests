@@ -1,14 +1,88 @@
-// Looking at links, and at the drawings that the browser has, loses none of them.
+// Opening a link, looking at it and changing it.
 import random
-import test_tabs { BrowserTab, css }
+import test_tabs { BrowserTab, css, open_blank_tab, open_tab, wait }
 import ../doodle
 import ../helpers {
-  brought_back, draw_in, draw_two, link_to, offers_last, open_still, reload, remembered, showing,
-  store_pattern, stored_pattern,
+  brought_back, draw, draw_in, draw_two, drop, friends_link, has_ink, in_a, link_to, offers_last,
+  open_page, open_still, other_drop, reload, remembered, showing, store_pattern, stored_pattern,
 }
 import ../pattern { Pattern }
+import ../rules/drawing { Drawing, Mark, Pen, max_frame }
 
 with test_tabs
+
+test "a link replays its pattern in another browser" {
+  tab = open_tab(friends_link())
+  tab.set_frame_rate(20)
+  wait(500ms)
+  expect has_ink(tab, drop) and not has_ink(tab, in_a)
+  wait(1s)
+  expect has_ink(tab, in_a)
+}
+
+// A pattern that took far longer to draw than the four seconds that a reload replays.
+fn long_pattern() -> Pattern {
+  var drawing = Drawing()
+  drawing.add(Mark { x: 0, y: 0, frame: 1000, touch: :down, pen: Pen {} })
+  Pattern { drawing }
+}
+
+test "the person's own link replays all of their pattern" {
+  store_pattern(open_tab("/"), :remembered, long_pattern())
+  expect open_tab(link_to(long_pattern())).value("Frame") == "0"
+}
+
+test "a link plays from its first frame and stores nothing, whatever the browser had before" {
+  set_time_limit(120s)
+  before: Pattern? = each(none, some(long_pattern()), some(doodle.surprise(1)))
+  tab = open_blank_tab()
+  if before is some(pattern) { store_pattern(tab, :remembered, pattern) }
+  is_page_open = each(true, false)
+  if is_page_open {
+    tab.visit("/")
+    tab.type("Frame", "5")
+  }
+
+  tab.visit(link_to(long_pattern()))
+  expect tab.value("Frame") == "0" and tab.is_visible("Pause")
+  expect stored_pattern(tab, :remembered) == before
+
+  // There's something to undo just if the link has taken another pattern's place.
+  expect tab.is_enabled("Undo") == (before != long_pattern())
+}
+
+test "a damaged link says so" { expect open_tab("/#AQVQ").has_text(css(".toast"), "damaged") }
+
+test "a made-up link whose clock is at its limit can still be drawn on" {
+  var late = Drawing()
+  late.add(Mark { x: 0, y: 0, frame: max_frame, touch: :down, pen: Pen {} })
+  tab = open_tab(link_to(Pattern { drawing: late }))
+  tab.press_in("Frame", "end")
+  draw(tab, [drop])
+  wait(100ms)
+  expect has_ink(tab, drop)
+}
+
+test "looking at a link doesn't lose the person's own pattern" {
+  link = friends_link()
+  tab = open_page()
+  draw(tab, [other_drop])
+  other = open_tab(link)
+  expect has_ink(other, drop) and not has_ink(other, other_drop)
+  reload(tab)
+  expect has_ink(tab, other_drop)
+  other.click("Undo")
+  expect has_ink(other, other_drop) and not has_ink(other, drop)
+}
+
+test "what's added to a link's pattern outlasts a reload" {
+  link = friends_link()
+  tab = open_page()
+  tab.visit(link)
+  draw(tab, [other_drop])
+  reload(tab)
+  expect has_ink(tab, drop) and has_ink(tab, other_drop)
+}
 
 test "coming back to a link by Redo is still only looking at it" {
   set_time_limit(120s)
@@ -87,36 +161,6 @@ test "undoing a change to a link takes it out of the remembered pattern too" {
   if each(true, false) { _ = draw_in(tab, :sky) } else { tab.click("Clear") }
   tab.click("Undo")
   expect remembered(tab) == doodle.surprise(1) and stored_pattern(tab, :last) == violet
-}
-
-test "Bring it back changes nothing if that pattern is already back" {
-  set_time_limit(120s)
-  tab = open_still()
-  violet = draw_in(tab, :violet)
-  tab.visit(link_to(doodle.surprise(1)))
-  with_sky = draw_in(tab, :sky)
-  tab.click("Last drawing")
-  tab.click("Bring it back")
-  expect showing(tab) == violet and offers_last(tab)
-
-  // It has added no step, so one Undo takes back Last drawing.
-  tab.click("Undo")
-  expect showing(tab) == with_sky
-  tab.click("Redo")
-  with_rose = draw_in(tab, :rose)
-  expect with_rose.drawing.without(:rose) == violet.drawing and with_rose != violet
-  reload(tab)
-  expect showing(tab) == with_rose and brought_back(tab) == with_sky
-}
-
-test "nor does Last drawing, in a frozen tab whose pattern another has kept" {
-  set_time_limit(120s)
-  tab = open_still()
-  (_, violet) = draw_two(tab)
-  reload(tab)
-  store_pattern(tab, :last, violet, is_heard: false)
-  tab.click("Last drawing")
-  expect showing(tab) == violet and tab.is_disabled("Undo")
 }
 
 type Look = link | undo | redo | last_drawing | bring_it_back | reload
