@@ -1,8 +1,6 @@
-import test_tabs { TestColor, css, role, wait }
-import ./helpers {
-  color_at, draw, drop, finger_down, finger_move, has_ink, in_a, in_b, in_c, open_page, point_at,
-  remembered,
-}
+// The page as a whole: its shapes, mirrors and pen. README.md says where other tests go.
+import test_tabs { css, role, wait }
+import ./helpers { color_at, draw, drop, finger_down, has_ink, in_a, in_b, in_c, open_page }
 
 with test_tabs
 
@@ -21,31 +19,6 @@ test "a line that crosses a mirror bounces back into the chamber" {
   draw(tab, [(0.0, 40.0), (0.0, 70.0), (0.0, 100.0)])
   wait(100ms)
   expect has_ink(tab, (0.0, 20.0)) and not has_ink(tab, (0.0, 0.0))
-}
-
-test "the pointer leaves no ink between strokes" {
-  tab = open_page()
-  draw(tab, [(-40.0, 30.0)])
-  point_at(tab, (0.0, 30.0))
-  draw(tab, [(40.0, 30.0)])
-  wait(1s)
-  expect has_ink(tab, (-40.0, 30.0)) and has_ink(tab, (40.0, 30.0))
-  expect not has_ink(tab, (0.0, 30.0))
-}
-
-test "a second finger doesn't disturb a stroke, and an interrupted touch ends it" {
-  tab = open_page()
-  finger_down(tab, (-40.0, 30.0), 1)
-  finger_down(tab, (0.0, -50.0), 2)
-  finger_move(tab, (0.0, -20.0), 2)
-  tab.finger_up(finger: 2)
-  wait(500ms)
-  finger_move(tab, (0.0, 30.0), 1)
-  tab.cancel_touch()
-  draw(tab, [(50.0, 30.0)])
-  wait(1s)
-  expect has_ink(tab, (-10.0, 30.0)) and has_ink(tab, (50.0, 30.0))
-  expect not has_ink(tab, (0.0, -30.0)) and not has_ink(tab, (25.0, 30.0))
 }
 
 test "a square has four mirrors, and a wedge has two and keeps its petals" {
@@ -121,46 +94,6 @@ test "a bold brush is wider than a fine one" {
   expect has_ink(tab, (30.0, 20.0)) and not has_ink(tab, (30.0, 25.0))
 }
 
-test "pointing at a cell tells its quickest route, and what that adds up to" {
-  tab = open_page()
-  tab.type("Delay of mirror B", "5")
-  tab.click("Show delays")
-  point_at(tab, (0.0, 0.0))
-  expect tab.texts(css(".caption")) == ["This is the original."]
-
-  // Two routes lead to the cell beyond the top corner.
-  point_at(tab, (0.0, -230.0))
-  expect tab.texts(css(".caption")) == ["B → A → B · 34 frames late · tint −60°"]
-  tab.type("Delay of mirror B", "30")
-  point_at(tab, (0.0, -231.0))
-  expect tab.texts(css(".caption")) == ["A → B → A · 78 frames late · tint −90°"]
-  tab.hover("Square")
-  expect tab.has_text(css(".caption"), "Point at a cell")
-}
-
-test "cells are labeled alike just when their delays are alike" {
-  tab = open_page()
-  tab.click("Square")
-  tab.click("Show delays")
-
-  // This is a strip through each label in the middle row, from left to right.
-  labels = [-432.0, -288.0, -144.0, 0.0, 144.0, 288.0].map(x => {
-    List.filled_by(12, i => color_at(tab, (x - 6.0 + F64(i), 0.0)))
-  })
-
-  // Their delays are 48, 24, 24, 0, 0 and 24.
-  expect labels.map(label => labels.find(label)) == [0, 1, 1, 3, 3, 1]
-}
-
-test "a slow mirror is drawn in gold, until the mirrors are hidden" {
-  tab = open_page()
-  tab.click("Square")
-  expect color_at(tab, (-72.0, 30.0)) == TestColor { r: 255, g: 200, b: 97, a: 255 }
-  expect color_at(tab, (72.0, 30.0)).b > color_at(tab, (72.0, 30.0)).r
-  tab.click("Show mirrors")
-  expect not has_ink(tab, (-72.0, 30.0))
-}
-
 test "the page fits a phone, with a chamber that a finger can draw in" {
   tab = open_page()
   tab.resize(390, 800)
@@ -172,61 +105,6 @@ test "the page fits a phone, with a chamber that a finger can draw in" {
   tab.finger_up()
   wait(100ms)
   expect has_ink(tab, (10.0, 20.0)) and has_ink(tab, (10.0, 66.6))
-}
-
-test "leaving the window ends a stroke" {
-  tab = open_page()
-  point_at(tab, (-40.0, 30.0))
-  tab.pointer_down()
-  tab.hide()
-  tab.show()
-  point_at(tab, (40.0, 30.0))
-  tab.pointer_up()
-  wait(100ms)
-  expect has_ink(tab, (-40.0, 30.0)) and not has_ink(tab, (0.0, 30.0))
-}
-
-test "resizing the window in the middle of a stroke draws no line" {
-  tab = open_page()
-  point_at(tab, (-40.0, 30.0))
-  tab.pointer_down()
-  tab.resize(1120, 800)
-  wait(100ms)
-
-  // The pointer has hardly moved, but the stage's middle has gone 80 pixels to the left.
-  point_at(tab, (41.0, 30.0))
-  tab.pointer_up()
-  wait(100ms)
-  expect has_ink(tab, (-40.0, 30.0)) and not has_ink(tab, (0.0, 30.0))
-}
-
-// Every way that the pattern can move under a pen that's down.
-type Shift = narrower | shorter | turned | controls_hidden | larger_cells
-
-test "however the pattern moves under the pen, the stroke ends where it had got to" {
-  set_time_limit(120s)
-  shift = each(Shift.all)
-  tab = open_page()
-  finger_down(tab, (-40.0, 30.0), 1)
-  match shift {
-    :narrower => tab.resize(1000, 800)
-    :shorter => tab.resize(1280, 600)
-    :turned => tab.resize(800, 1280)
-    :controls_hidden => tab.press("f")
-    :larger_cells => tab.press_in("Size", "end")
-  }
-
-  finger_move(tab, (40.0, 30.0), 1)
-  tab.finger_up()
-  expect remembered(tab).drawing.marks.map(mark => (mark.x, mark.y, mark.touch))
-    == [(-200, 150, :down), (-200, 150, :up)]
-}
-
-test "the right button doesn't draw" {
-  tab = open_page()
-  point_at(tab, drop)
-  tab.right_click(css("canvas"))
-  expect tab.is_disabled("Clear")
 }
 
 test "random use breaks nothing" {

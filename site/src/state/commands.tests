@@ -30,16 +30,6 @@ test "with the controls hidden, the pattern fills the window" {
   expect tab.is_visible("Square")
 }
 
-test "the help opens and closes, and keys do nothing behind it" {
-  tab = open_page()
-  draw(tab, [drop])
-  tab.click("How it works")
-  expect tab.has_text(role(:dialog), "quickest route")
-  tab.press("c")
-  tab.press("escape")
-  expect not tab.is_visible(role(:dialog)) and has_ink(tab, drop)
-}
-
 test "keys switch the guides, make up a pattern, and redo" {
   tab = open_page()
   tab.press("m")

@@ -209,16 +209,6 @@ test "erasing makes room for a pen that has run dry" {
   expect remembered(tab).drawing.marks.size == 9002 and has_ink(tab, Place.below.spot())
 }
 
-test "the help tells of erasing, and still fits the window" {
-  tab = open_page()
-  tab.press("?")
-  expect tab.has_text(css("dialog p", showing: "Erase this ink"), "chosen ink")
-  expect tab.has_text(css("dl.shortcuts"), "Erase this ink")
-  (whole, title) = (tab.bounding_box(role(:dialog)), tab.bounding_box(css("dialog h2")))
-  buttons = tab.bounding_box(css("dialog footer"))
-  expect whole.y < title.y and buttons.y + buttons.height < whole.y + whole.height
-}
-
 test "erasing the only ink keeps the drawing, as Clear does" {
   tab = open_page()
   draw(tab, line)

@@ -1,5 +1,8 @@
 import test_tabs { BrowserTab, css, open_blank_tab, wait }
-import ../helpers { Spot, draw, finger_down, finger_move, remembered, stored_pattern }
+import ../helpers {
+  Spot, draw, drop, finger_down, finger_move, has_ink, open_page, point_at, remembered,
+  stored_pattern,
+}
 import ../rules/drawing { Mark }
 
 with test_tabs
@@ -100,4 +103,84 @@ test "reading a route leaves a paused ripple paused, and what was undone can be 
   make(tab, gestures[1], :finger)
   wait(200ms)
   expect tab.value("Frame") == "20" and tab.is_enabled("Redo")
+}
+
+test "the pointer leaves no ink between strokes" {
+  tab = open_page()
+  draw(tab, [(-40.0, 30.0)])
+  point_at(tab, (0.0, 30.0))
+  draw(tab, [(40.0, 30.0)])
+  wait(1s)
+  expect has_ink(tab, (-40.0, 30.0)) and has_ink(tab, (40.0, 30.0))
+  expect not has_ink(tab, (0.0, 30.0))
+}
+
+test "a second finger doesn't disturb a stroke, and an interrupted touch ends it" {
+  tab = open_page()
+  finger_down(tab, (-40.0, 30.0), 1)
+  finger_down(tab, (0.0, -50.0), 2)
+  finger_move(tab, (0.0, -20.0), 2)
+  tab.finger_up(finger: 2)
+  wait(500ms)
+  finger_move(tab, (0.0, 30.0), 1)
+  tab.cancel_touch()
+  draw(tab, [(50.0, 30.0)])
+  wait(1s)
+  expect has_ink(tab, (-10.0, 30.0)) and has_ink(tab, (50.0, 30.0))
+  expect not has_ink(tab, (0.0, -30.0)) and not has_ink(tab, (25.0, 30.0))
+}
+
+test "leaving the window ends a stroke" {
+  tab = open_page()
+  point_at(tab, (-40.0, 30.0))
+  tab.pointer_down()
+  tab.hide()
+  tab.show()
+  point_at(tab, (40.0, 30.0))
+  tab.pointer_up()
+  wait(100ms)
+  expect has_ink(tab, (-40.0, 30.0)) and not has_ink(tab, (0.0, 30.0))
+}
+
+test "resizing the window in the middle of a stroke draws no line" {
+  tab = open_page()
+  point_at(tab, (-40.0, 30.0))
+  tab.pointer_down()
+  tab.resize(1120, 800)
+  wait(100ms)
+
+  // The pointer has hardly moved, but the stage's middle has gone 80 pixels to the left.
+  point_at(tab, (41.0, 30.0))
+  tab.pointer_up()
+  wait(100ms)
+  expect has_ink(tab, (-40.0, 30.0)) and not has_ink(tab, (0.0, 30.0))
+}
+
+// Every way that the pattern can move under a pen that's down.
+type Shift = narrower | shorter | turned | controls_hidden | larger_cells
+
+test "however the pattern moves under the pen, the stroke ends where it had got to" {
+  set_time_limit(120s)
+  shift = each(Shift.all)
+  tab = open_page()
+  finger_down(tab, (-40.0, 30.0), 1)
+  match shift {
+    :narrower => tab.resize(1000, 800)
+    :shorter => tab.resize(1280, 600)
+    :turned => tab.resize(800, 1280)
+    :controls_hidden => tab.press("f")
+    :larger_cells => tab.press_in("Size", "end")
+  }
+
+  finger_move(tab, (40.0, 30.0), 1)
+  tab.finger_up()
+  expect remembered(tab).drawing.marks.map(mark => (mark.x, mark.y, mark.touch))
+    == [(-200, 150, :down), (-200, 150, :up)]
+}
+
+test "the right button doesn't draw" {
+  tab = open_page()
+  point_at(tab, drop)
+  tab.right_click(css("canvas"))
+  expect tab.is_disabled("Clear")
 }

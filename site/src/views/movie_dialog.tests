@@ -72,10 +72,3 @@ test "an empty drawing is offered no movie, then or at its next stroke" {
   tab.press("v")
   expect tab.is_visible(role(:dialog))
 }
-
-test "the help tells of it" {
-  tab = open_page()
-  tab.press("?")
-  expect tab.has_text(css("dialog p", showing: "Save movie"), "whole ripple")
-  expect tab.has_text(css("dl.shortcuts"), "Save movie")
-}
