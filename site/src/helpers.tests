@@ -96,6 +96,12 @@ pub fn has_ink(tab: BrowserTab, spot: Spot) -> Bool { is_ink(color_at(tab, spot)
 
 // Links
 
+// Each is the code of one bold drop in the middle of a square.
+pub const gold_drop = "AQHkABQAAAAAAAAAAhgAAAAaAAAA"
+pub const sky_drop = "AQHkABQAAAAAAAAAAjMAAAA1AAAA"
+
+pub fn pattern_of(code: Str) -> Pattern { pattern_code.decode(code) else panic("it's a pattern") }
+
 pub fn link_to(pattern: Pattern) -> Text { "/#{pattern_code.encode(pattern)}" }
 
 // Leaves out the site's name, as `link_to` does, since a tab can't be sent to one.
@@ -115,15 +121,16 @@ pub fn friends_link() -> Text {
   link
 }
 
-pub fn showing(tab: BrowserTab) -> Pattern {
-  pattern_code.decode(copied_link(tab).cut('#').1 else "") else panic("a link has a pattern")
-}
+pub fn showing(tab: BrowserTab) -> Pattern { pattern_of(copied_link(tab).cut('#').1 else "") }
+
+pub fn has_link(tab: BrowserTab) -> Bool { not (tab.address().cut('#').1 else "").is_empty() }
 
 // What the browser keeps
 
 // These aren't taken from the page's code, so that a change to one of them fails the tests.
 pub table Key | text: Str {
   remembered  | "kaleidoscope"
+  undrawn     | "kaleidoscope.undrawn"
   last        | "kaleidoscope.last"
   order       | "kaleidoscope.turns"
 }
@@ -134,7 +141,7 @@ pub fn store_pattern(tab: BrowserTab, key: Key, pattern: Pattern, is_heard: Bool
 }
 
 pub fn stored_pattern(tab: BrowserTab, key: Key) -> Pattern? {
-  pattern_code.decode(try tab.stored(:local, key.text)) else panic("it's a pattern")
+  pattern_of(try tab.stored(:local, key.text))
 }
 
 pub fn remembered(tab: BrowserTab) -> Pattern {

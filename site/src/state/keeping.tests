@@ -2,8 +2,9 @@
 import test_tabs { BrowserTab, css, open_tab, wait }
 import ../doodle
 import ../helpers {
-  Key, Replacing, brought_back, draw, draw_in, drop, has_ink, in_a, link_to, offers_last, open_page,
-  open_still, other_drop, reload, remembered, replace_by, showing, store_pattern,
+  Key, Replacing, brought_back, draw, draw_in, drop, gold_drop, has_ink, in_a, link_to, offers_last,
+  open_page, open_still, other_drop, pattern_of, reload, remembered, replace_by, showing, sky_drop,
+  store_pattern,
 }
 
 with test_tabs
@@ -36,6 +37,18 @@ test "a pattern that an older page remembered counts as drawn on, unless it's em
   reload(tab)
   replace_by(tab, way)
   expect brought_back(tab) == doodle.surprise(2)
+}
+
+test "a stored pattern that's marked as undrawn doesn't take the last drawing's place" {
+  set_time_limit(120s)
+  is_marked = each(true, false)
+  tab = open_still()
+  tab.store(:local, Key.remembered.text, gold_drop)
+  tab.store(:local, Key.last.text, sky_drop)
+  if is_marked { tab.store(:local, Key.undrawn.text, "3244200960") }
+  reload(tab)
+  tab.click("Clear")
+  expect brought_back(tab) == pattern_of(if is_marked { sky_drop } else { gold_drop })
 }
 
 // Every way to change a pattern.

@@ -3,8 +3,9 @@ import random
 import test_tabs { BrowserTab, css, open_blank_tab, open_tab, wait }
 import ../doodle
 import ../helpers {
-  brought_back, draw, draw_in, draw_two, drop, friends_link, has_ink, in_a, link_to, offers_last,
-  open_page, open_still, other_drop, reload, remembered, showing, store_pattern, stored_pattern,
+  brought_back, draw, draw_in, draw_two, drop, friends_link, gold_drop, has_ink, has_link, in_a,
+  link_to, offers_last, open_page, open_still, other_drop, pattern_of, reload, remembered, showing,
+  store_pattern, stored_pattern,
 }
 import ../pattern { Pattern }
 import ../rules/drawing { Drawing, Mark, Pen, max_frame }
@@ -52,6 +53,29 @@ test "a link plays from its first frame and stores nothing, whatever the browser
 }
 
 test "a damaged link says so" { expect open_tab("/#AQVQ").has_text(css(".toast"), "damaged") }
+
+test "a link that's cut short replaces nothing, and leaves the address at the next change" {
+  set_time_limit(120s)
+  tab = open_still()
+  (leaf, violet) = draw_two(tab)
+  reload(tab)
+  tab.visit("/#{gold_drop.first_bytes(gold_drop.size - 4)}")
+  expect tab.has_text(css(".toast"), "damaged") and has_link(tab)
+  expect showing(tab) == violet and tab.is_disabled("Undo")
+  tab.click("Last drawing")
+  expect showing(tab) == leaf and stored_pattern(tab, :last) == violet and not has_link(tab)
+}
+
+test "a link to the pattern that's showing adds no step, and Clear keeps that drawing as usual" {
+  set_time_limit(120s)
+  tab = open_still()
+  (_, violet) = draw_two(tab)
+  reload(tab)
+  tab.visit(link_to(violet))
+  expect tab.is_disabled("Undo") and has_link(tab)
+  tab.click("Clear")
+  expect not has_link(tab) and not tab.is_visible("Bring it back") and brought_back(tab) == violet
+}
 
 test "a made-up link whose clock is at its limit can still be drawn on" {
   var late = Drawing()
@@ -161,6 +185,18 @@ test "undoing a change to a link takes it out of the remembered pattern too" {
   if each(true, false) { _ = draw_in(tab, :sky) } else { tab.click("Clear") }
   tab.click("Undo")
   expect remembered(tab) == doodle.surprise(1) and stored_pattern(tab, :last) == violet
+}
+
+test "Surprise me is a change to a link, so Undo comes back to it as the remembered pattern" {
+  set_time_limit(120s)
+  tab = open_still()
+  (_, violet) = draw_two(tab)
+  tab.visit("/#{gold_drop}")
+  tab.click("Surprise me")
+  expect tab.count("Bring it back") == 1 and not has_link(tab)
+  tab.click("Undo")
+  expect remembered(tab) == pattern_of(gold_drop) and stored_pattern(tab, :last) == violet
+  expect not has_link(tab)
 }
 
 type Look = link | undo | redo | last_drawing | bring_it_back | reload

@@ -1,5 +1,8 @@
 import test_tabs { wait }
-import ../helpers { draw, drop, finger_down, finger_move, has_ink, in_a, open_page, other_drop }
+import ../helpers {
+  Key, draw, drop, finger_down, finger_move, gold_drop, has_ink, in_a, open_page, open_still,
+  other_drop, pattern_of, reload, remembered,
+}
 
 with test_tabs
 
@@ -46,4 +49,22 @@ test "undo in the middle of a stroke ends it, and joins nothing to the stroke be
   wait(100ms)
   expect has_ink(tab, other_drop) and tab.is_enabled("Redo")
   expect not has_ink(tab, (0.0, -40.0)) and not has_ink(tab, (30.0, 20.0))
+}
+
+test "undo goes back 200 steps, and no more" {
+  set_time_limit(300s)
+  tab = open_still()
+  tab.store(:local, Key.remembered.text, gold_drop)
+  reload(tab)
+  for step in 0..201 {
+    tab.click(if step % 2 == 0 { "Triangle" } else { "Square" })
+  }
+
+  for _ in 0..200 {
+    expect tab.is_enabled("Undo")
+    tab.click("Undo")
+  }
+
+  expect tab.is_disabled("Undo")
+  expect remembered(tab) == Pattern { ..pattern_of(gold_drop), shape: :triangle }
 }

@@ -3,9 +3,9 @@ import random
 import test_tabs { BrowserTab, open_tab }
 import ../doodle
 import ../helpers {
-  Key, Replacing, brought_back, draw, draw_in, draw_two, drop, friends_link, has_ink, line,
-  offers_last, open_page, open_still, other_drop, reload, remembered, replace_by, showing,
-  store_pattern, stored_pattern,
+  Key, Replacing, brought_back, draw, draw_in, draw_two, drop, friends_link, gold_drop, has_ink,
+  line, offers_last, open_page, open_still, other_drop, pattern_of, reload, remembered, replace_by,
+  showing, sky_drop, store_pattern, stored_pattern,
 }
 import ../pattern { Pattern }
 import ../rules/drawing { Ink }
@@ -113,6 +113,21 @@ test "a drawing gives way to a newer one that the other tab has cleared" {
   first.click("Clear")
   discard(second)
   expect brought_back(second) == sky
+}
+
+test "the order that's in storage says which of its two drawings is the newer" {
+  set_time_limit(120s)
+  (order, newer) =
+    each(("3 4183716115=2 3244200960=1", sky_drop), ("3 4183716115=1 3244200960=2", gold_drop))
+  first = open_still()
+  first.store(:local, Key.remembered.text, gold_drop)
+  first.store(:local, Key.last.text, sky_drop)
+  first.store(:local, Key.order.text, order)
+  reload(first)
+  second = open_still()
+  first.click("Last drawing")
+  second.click("Clear")
+  expect brought_back(second) == pattern_of(newer)
 }
 
 test "if storage doesn't have the drawings' order, the remembered one is the newer" {

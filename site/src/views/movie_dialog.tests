@@ -1,5 +1,5 @@
 import test_tabs { BrowserTab, becomes_true, css, open_tab, role, wait }
-import ../helpers { Spot, draw, drop, is_ink, link_to, open_page }
+import ../helpers { Key, Spot, draw, drop, gold_drop, is_ink, link_to, open_page, reload }
 import ../movie/movie { drops }
 import ../pattern { Pattern }
 
@@ -24,6 +24,20 @@ test "square is chosen at first, and each format has its own length and speed" {
   expect length_shown(tab) == ["22.0 seconds"]
   tab.click("Close")
   expect not tab.is_visible(role(:dialog))
+}
+
+test "a format stays chosen until a reload" {
+  tab = open_tab("/")
+  tab.store(:local, Key.remembered.text, gold_drop)
+  reload(tab)
+  tab.click("Save movie")
+  tab.click("Tall 720 × 1,280")
+  tab.click("Close")
+  tab.click("Save movie")
+  expect tab.is_checked("Tall 720 × 1,280")
+  reload(tab)
+  tab.click("Save movie")
+  expect tab.is_checked("Square 720 × 720")
 }
 
 test "the keyboard opens it, chooses and closes it, and it fits a phone" {
