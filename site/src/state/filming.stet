@@ -40,7 +40,7 @@ task ask_browser {
 }
 
 pub fn start() {
-  claim studio.pattern == old studio.pattern
+  claim studio.showing == old studio.showing
   claim if old @making is none and @making is some(begun) { begun.is_of(studio.pattern, @format) }
 
   if not @is_making { @making = Movie.of(studio.pattern, @format) }

@@ -17,15 +17,15 @@ pub const storage_key = "kaleidoscope"
 // older page stored counts as drawn on.
 const undrawn_key = "kaleidoscope.undrawn"
 
-// What was last loaded or stored. Only a change from this is stored, so looking at a friend's link
-// doesn't replace the person's own pattern.
-var unchanged: Pattern? = none
+// The pattern that a tab last loaded, looked at as a link or tried to store, and what storage had
+// of it. A link has nothing there.
+data Baseline { pattern: Pattern, stored: Work? = none }
+
+// Only a change from this is stored.
+var baseline = Baseline { pattern: Pattern {} }
 
 // One warning is enough until storing works again.
 var has_warned = false
-
-// What storage had of the pattern that's showing, when this tab last looked. A link has nothing.
-var own_stored: Work? = none
 
 // A code that the page itself has just put in the address, which isn't a link being opened.
 var own_code: Text? = none
@@ -71,9 +71,9 @@ pub fn free_room_of(key: Str) -> Bool {
 
 task restore {
   _ = recency.catch_up()
-  @own_stored = read_stored()
-  if @own_stored is some(stored) { studio.begin_with(stored) }
-  @unchanged = studio.pattern
+  stored = read_stored()
+  if stored is some(first) { studio.begin_with(first) }
+  @baseline = Baseline { pattern: studio.pattern, stored }
 }
 
 task open_link {
@@ -90,11 +90,12 @@ task open_link {
   playback.introduce()
 }
 
-// A link that's only looked at is in the address, and not in storage, however it came to show.
-pub fn leave_unstored(link: Pattern) {
-  @unchanged = link
-  @own_stored = none
-  put_in_address(pattern_code.encode(link))
+// A link that's only looked at is in the address, however it came to show.
+task show_link {
+  run while studio.is_only_looking
+  restart on studio.pattern
+
+  put_in_address(pattern_code.encode(studio.pattern))
 }
 
 fn put_in_address(code: Str) {
@@ -107,13 +108,16 @@ task store_changes {
   run while not hand.is_drawing
   restart on studio.pattern
 
-  if @unchanged != studio.pattern { store(studio.work()) } else { last_drawing.store() }
+  // Looking at a friend's link is no change, so it doesn't replace the person's own pattern.
+  if studio.is_only_looking { @baseline = Baseline { pattern: studio.pattern } }
+  if studio.pattern != @baseline.pattern { store(studio.work()) } else { last_drawing.store() }
 }
 
 fn store(work: Work) {
-  before = replace(edit @unchanged, work.pattern)
+  before = replace(edit @baseline.pattern, work.pattern)
   overwritten = read_stored()
-  is_out_of_date = recency.catch_up() or (@own_stored is not none and overwritten != @own_stored)
+  is_out_of_date =
+    recency.catch_up() or (@baseline.stored is not none and overwritten != @baseline.stored)
 
   // The address would bring the link's pattern back at the next reload.
   if not @link_code.is_empty() { router.replace("#") }
@@ -127,7 +131,7 @@ fn store(work: Work) {
   // If there's no room for both, this pattern comes before the last drawing.
   if write_stored(work) or (last_drawing.make_room() and write_stored(work)) {
     @has_warned = false
-    own = replace(edit @own_stored, work)
+    own = replace(edit @baseline.stored, work)
     if overwritten is some(other) {
       gives_way = keeps_newest and last_drawing.has_newer_than(other.pattern)
       if other != own and other != work and not gives_way { last_drawing.keep(other) }
