@@ -1,11 +1,9 @@
-// Keeps the pattern over a reload, and passes it to others in a link.
-import browser
+// Keeps the pattern over a reload.
 import crc
-import router
 import widgets/toasts
+import ./address
 import ./hand
 import ./last_drawing
-import ./playback
 import ./recency
 import ./studio
 import ../pattern { Pattern, Work }
@@ -24,15 +22,10 @@ data Baseline { pattern: Pattern, stored: Work? = none }
 // Only a change from this is stored.
 var baseline = Baseline { pattern: Pattern {} }
 
+pub var has_restored = false
+
 // One warning is enough until storing works again.
 var has_warned = false
-
-// A code that the page itself has just put in the address, which isn't a link being opened.
-var own_code: Text? = none
-
-live link_code = code_in(router.url)
-
-fn code_in(address: Str) -> Text { address.cut('#').1 else "" }
 
 pub fn checksum(code: Str) -> Text { "{crc.crc32(0, code)}" }
 
@@ -74,34 +67,7 @@ task restore {
   stored = read_stored()
   if stored is some(first) { studio.begin_with(first) }
   @baseline = Baseline { pattern: studio.pattern, stored }
-}
-
-task open_link {
-  restart on @link_code
-
-  is_own = replace(edit @own_code, none) == @link_code
-  if @link_code.is_empty() or is_own { return }
-  shared = pattern_code.decode(@link_code) else {
-    toasts.show("That link is damaged or cut short, so its pattern can't be shown.", kind: :error)
-    return
-  }
-
-  if shared != studio.pattern { studio.look_at(shared) }
-  playback.introduce()
-}
-
-// A link that's only looked at is in the address, however it came to show.
-task show_link {
-  run while studio.is_only_looking
-  restart on studio.pattern
-
-  put_in_address(pattern_code.encode(studio.pattern))
-}
-
-fn put_in_address(code: Str) {
-  if code == @link_code { return }
-  @own_code = code
-  router.replace("#{code}")
+  @has_restored = true
 }
 
 task store_changes {
@@ -120,7 +86,7 @@ fn store(work: Work) {
     recency.catch_up() or (@baseline.stored is not none and overwritten != @baseline.stored)
 
   // The address would bring the link's pattern back at the next reload.
-  if not @link_code.is_empty() { router.replace("#") }
+  address.clear()
 
   // Replacing the pattern of a tab that's out of date leaves up to three drawings for one place:
   // this tab's, the remembered one and the last. The newest is kept.
@@ -158,17 +124,5 @@ action offer_back(overwritten: Work) {
   notice = "This has replaced the pattern that your browser remembered."
   if await toasts.show_with_button(notice, "Bring it back", duration: 0s) {
     studio.bring_back(overwritten)
-  }
-}
-
-pub action copy_link() {
-  skip if running
-
-  code = pattern_code.encode(studio.pattern)
-  if await Clipboard.write("{window.location.href.cut('#').0}#{code}") {
-    toasts.show("Link copied. It replays this pattern for whoever opens it.", kind: :success)
-  } else {
-    put_in_address(code)
-    toasts.show("This browser wouldn't copy the link, so it's in the address bar.")
   }
 }

@@ -1,6 +1,6 @@
 import icons { Icon }
 import ../state/filming
-import ../state/keeping
+import ../state/links
 import ../state/saving
 import ../state/studio
 
@@ -11,7 +11,7 @@ pub view Actions() {
     <button on.click={studio.surprise()}>
       <Icon name={icons.sparkles}/>"Surprise me"
     </button>
-    <button disabled={@is_empty} on.click={keeping.copy_link()}>
+    <button disabled={@is_empty} on.click={links.copy_link()}>
       <Icon name={icons.link}/>"Copy link"
     </button>
     <button
