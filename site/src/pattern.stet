@@ -13,3 +13,6 @@ pub data Pattern {
 
 // A sample, a surprise or a link isn't the person's own until they've drawn on it.
 pub data Work { pattern: Pattern, is_drawn_on: Bool = false }
+
+// Only such a pattern is ever kept as Last drawing.
+pub fn Work.is_own_drawing(self) -> Bool { @is_drawn_on and not @pattern.drawing.is_empty() }

@@ -2,6 +2,7 @@
 // version, the kaleidoscope, the count of marks, and then how each mark differs from the one
 // before.
 import codec
+import crc
 import leb128
 import ./geometry/layout { Zoom }
 import ./pattern { Pattern }
@@ -38,6 +39,9 @@ pub fn encode(pattern: Pattern) -> Text {
   for number in numbers { leb128.put_signed(edit bytes, number) }
   codec.base64_url(bytes)
 }
+
+// A short name for a code, by which storage can refer to it.
+pub fn checksum(code: Str) -> Text { "{crc.crc32(0, code)}" }
 
 // A wedge is written as its count of petals, which is never 0 or 1.
 fn shape_number(shape: Shape) -> Int {

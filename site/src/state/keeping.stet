@@ -1,70 +1,26 @@
-// Keeps the pattern over a reload.
-import crc
+// Keeps the pattern and the last drawing over a reload. choice.stet says which drawing that is.
 import widgets/toasts
 import ./address
 import ./hand
 import ./last_drawing
-import ./recency
 import ./studio
+import ../keeping/choice { Baseline, Change, Found }
+import ../keeping/local_storage { Written }
+import ../keeping/recency { Recency }
 import ../pattern { Pattern, Work }
-import ../pattern_code
 
-pub const storage_key = "kaleidoscope"
-
-// This has the stored code's checksum if the person hasn't drawn on that pattern. So one that an
-// older page stored counts as drawn on.
-const undrawn_key = "kaleidoscope.undrawn"
-
-// The pattern that a tab last loaded, looked at as a link or tried to store, and what storage had
-// of it. A link has nothing there.
-data Baseline { pattern: Pattern, stored: Work? = none }
+pub var has_restored = false
 
 // Only a change from this is stored.
 var baseline = Baseline { pattern: Pattern {} }
-
-pub var has_restored = false
+var ages = Recency()
 
 // One warning is enough until storing works again.
 var has_warned = false
 
-pub fn checksum(code: Str) -> Text { "{crc.crc32(0, code)}" }
-
-fn read_stored() -> Work? {
-  code = try Storage.get(:local, storage_key)
-  pattern = try pattern_code.decode(code)
-  is_undrawn = pattern.drawing.is_empty() or Storage.get(:local, undrawn_key) == checksum(code)
-  Work { pattern, is_drawn_on: not is_undrawn }
-}
-
-// If there's no room, this puts back what was there.
-fn write_stored(work: Work) -> Bool {
-  (old_code, old_undrawn) = (Storage.get(:local, storage_key), Storage.get(:local, undrawn_key))
-  code = pattern_code.encode(work.pattern)
-  is_undrawn = not work.is_drawn_on and not work.pattern.drawing.is_empty()
-  if write_keys(code, if is_undrawn { checksum(code) } else { none }) {
-    if studio.is_edited { recency.note_change(code) }
-    return true
-  }
-
-  _ = write_keys(old_code, old_undrawn)
-  false
-}
-
-fn write_keys(code: Str?, undrawn: Str?) -> Bool {
-  _ = free_room_of(undrawn_key)
-  Storage.set(:local, storage_key, code) and Storage.set(:local, undrawn_key, undrawn)
-}
-
-// Removes a key, unless the browser is refusing every write, and so would never take it back.
-pub fn free_room_of(key: Str) -> Bool {
-  Storage.get(:local, key) is not none
-    and Storage.set(:local, key, "")
-    and Storage.set(:local, key, none)
-}
-
 task restore {
-  _ = recency.catch_up()
-  stored = read_stored()
+  _ = catch_up_on_ages()
+  stored = local_storage.read_present()
   if stored is some(first) { studio.begin_with(first) }
   @baseline = Baseline { pattern: studio.pattern, stored }
   @has_restored = true
@@ -76,51 +32,58 @@ task store_changes {
 
   // Looking at a friend's link is no change, so it doesn't replace the person's own pattern.
   if studio.is_only_looking { @baseline = Baseline { pattern: studio.pattern } }
-  if studio.pattern != @baseline.pattern { store(studio.work()) } else { last_drawing.store() }
+  if studio.pattern == @baseline.pattern { return last_drawing.store_waiting() }
+
+  // The address would bring a link's pattern back at the next reload.
+  address.clear()
+  store(studio.work(), studio.is_edited)
 }
 
-fn store(work: Work) {
-  before = replace(edit @baseline.pattern, work.pattern)
-  overwritten = read_stored()
-  is_out_of_date =
-    recency.catch_up() or (@baseline.stored is not none and overwritten != @baseline.stored)
+// This looks before it overwrites anything. Then it writes the present pattern, the last drawing
+// and their order, which is how they rank for room.
+fn store(work: Work, is_edit: Bool) {
+  found = look_at_storage()
+  Written { is_stored, has_removed_last } = local_storage.write_present(work)
+  change = Change { from: @baseline, to: work, is_edit, found, is_stored }
+  @baseline.pattern = work.pattern
+  if is_stored { @baseline.stored = work }
+  warn_unless(is_stored)
+  if change.to_offer_back() is some(overwritten) { offer_back(overwritten) }
 
-  // The address would bring the link's pattern back at the next reload.
-  address.clear()
+  to_put_back = if has_removed_last { found.last } else { none }
+  last_drawing.settle_on(change.new_last_drawing(@ages) else to_put_back)
+  local_storage.write_order(@ages.note_store(local_storage.read_codes(), is_edit and is_stored))
+}
 
-  // Replacing the pattern of a tab that's out of date leaves up to three drawings for one place:
-  // this tab's, the remembered one and the last. The newest is kept.
-  keeps_newest = is_out_of_date and not studio.is_edited
-  if keeps_newest { last_drawing.prefer_newer() }
-  recency.make_room()
+fn look_at_storage() -> Found {
+  last_drawing.catch_up()
+  Found {
+    present: local_storage.read_present(),
+    last: last_drawing.stored,
+    replaced: last_drawing.waiting,
+    has_news: catch_up_on_ages(),
+  }
+}
 
-  // If there's no room for both, this pattern comes before the last drawing.
-  if write_stored(work) or (last_drawing.make_room() and write_stored(work)) {
-    @has_warned = false
-    own = replace(edit @baseline.stored, work)
-    if overwritten is some(other) {
-      gives_way = keeps_newest and last_drawing.has_newer_than(other.pattern)
-      if other != own and other != work and not gives_way { last_drawing.keep(other) }
-      if other.pattern != before and other.pattern != work.pattern { offer_back(other) }
-    }
-  } else if not @has_warned {
-    @has_warned = true
+fn catch_up_on_ages() -> Bool {
+  @ages.catch_up(local_storage.read_order(), local_storage.read_codes())
+}
+
+fn warn_unless(is_stored: Bool) {
+  if not is_stored and not @has_warned {
     toasts.show(
       "This browser won't remember the pattern. Copy its link to keep it.",
       kind: :warning,
     )
   }
 
-  last_drawing.store()
-  recency.store()
+  @has_warned = not is_stored
 }
 
-// A change to a link's pattern, or in a tab that's out of date, overwrites some other pattern,
-// which Undo may never have had. This may be its last copy, so the offer stays until it's answered.
+// This may be the pattern's last copy, so the offer stays until it's answered.
 action offer_back(overwritten: Work) {
   overlap if running
 
-  if overwritten.pattern.drawing.is_empty() { return }
   notice = "This has replaced the pattern that your browser remembered."
   if await toasts.show_with_button(notice, "Bring it back", duration: 0s) {
     studio.bring_back(overwritten)

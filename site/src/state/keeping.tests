@@ -52,10 +52,10 @@ test "a stored pattern that's marked as undrawn doesn't take the last drawing's 
 }
 
 // Every way to change a pattern.
-type Change = stroke | shape | size | delay | tint | clear | surprise | undo | redo
+type Way = stroke | shape | size | delay | tint | clear | surprise | undo | redo
 
-fn make(tab: BrowserTab, change: Change) {
-  match change {
+fn make(tab: BrowserTab, way: Way) {
+  match way {
     :stroke => draw(tab, [other_drop])
     :shape => tab.click("Square")
     :size => tab.type("Size", "150")
@@ -70,7 +70,7 @@ fn make(tab: BrowserTab, change: Change) {
 
 test "a change that overwrites any pattern but the one it was made to offers that back" {
   set_time_limit(120s)
-  change = each(Change.all)
+  way = each(Way.all)
   tab = open_page()
   draw(tab, [drop])
   draw(tab, [in_a])
@@ -80,7 +80,7 @@ test "a change that overwrites any pattern but the one it was made to offers tha
   // A tab that was frozen meanwhile doesn't even hear of another's work.
   theirs = doodle.surprise(1)
   store_pattern(tab, :remembered, theirs, is_heard: false)
-  make(tab, change)
+  make(tab, way)
   changed = remembered(tab)
   expect changed != theirs
   tab.click("Bring it back")

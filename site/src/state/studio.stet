@@ -66,6 +66,7 @@ pub live shows_sample = @showing.pattern.drawing == @sample
 
 pub live can_undo = @history.can_undo()
 pub live can_redo = @history.can_redo()
+pub live can_bring_back_last = last_drawing.kept is some(kept) and kept != @showing.pattern
 pub live can_erase = not @shows_sample and @showing.pattern.drawing.has_ink(@pen.ink)
 
 pub fn work() -> Work {
@@ -133,6 +134,11 @@ pub fn bring_back(earlier: Work) {
   if earlier.pattern == @showing.pattern { return }
   replace_with(Version { pattern: earlier.pattern, is_drawn_on: earlier.is_drawn_on })
   playback.preview()
+}
+
+pub fn bring_back_last() {
+  last_drawing.catch_up()
+  bring_back(Work { pattern: last_drawing.kept else return, is_drawn_on: true })
 }
 
 pub fn surprise() {

@@ -158,7 +158,7 @@ test "a drawing from an older page's tab, or from after storage was emptied, cou
   expect brought_back(first) == newer
 }
 
-test "a drawing doesn't give way to an older one that was stored without taking a turn" {
+test "a drawing doesn't give way to an older one that was stored with no stamp" {
   set_time_limit(120s)
   tab = open_still()
   (leaf, violet) = draw_two(tab)

@@ -1,16 +1,13 @@
 import icons
 import ./icon_button { IconButton }
 import ../state/commands
-import ../state/last_drawing
 import ../state/studio
 
 pub view Toolbar() {
   <div class="floating toolbar" role="group" aria-label="Tools">
     // It comes first, since the bar grows to the left, so no other button moves when it appears.
-    if last_drawing.can_bring_back {
-      <button class="ghost last-drawing" on.click={last_drawing.bring_back()}>
-        "Last drawing"
-      </button>
+    if studio.can_bring_back_last {
+      <button class="ghost last-drawing" on.click={studio.bring_back_last()}>"Last drawing"</button>
     }
     <IconButton
       label="Undo"
