@@ -6,8 +6,8 @@ import ./rules/tiling { Route }
 
 pub fn frames(count: Int) -> Text { count.with_noun("frame", "frames") }
 
-pub fn degrees(turn: Int) -> Text {
-  if turn > 0 { "+{turn}°" } else if turn < 0 { "−{-turn}°" } else { "0°" }
+pub fn degrees(tint: Int) -> Text {
+  if tint > 0 { "+{tint}°" } else if tint < 0 { "−{-tint}°" } else { "0°" }
 }
 
 pub fn route(route: Route) -> Text {

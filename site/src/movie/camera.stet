@@ -67,13 +67,13 @@ fn film(movie: Movie, output: Encoder, report_percent: fn(Int)) -> Bool {
 fn shoot(edit painter: Painter, scene: Scene) -> Uint8Array? {
   // Only a scene that's been painted to the end is used, and only if its canvases are intact.
   claim if result is not none {
-    last Painter.paint_turn(_, painted, _) returned true
+    last Painter.paint_batch(_, painted, _) returned true
       and identical(painted, scene)
       and last Painter.is_intact returned true
   }
 
   await let_others_run()
-  while not painter.paint_turn(scene, 1.0) { await let_others_run() }
+  while not painter.paint_batch(scene, 1.0) { await let_others_run() }
   context = painter.sheet.context
   (width, height) = (context.canvas.width, context.canvas.height)
   pixels = context.get_image_data(0, 0, width, height) catch _ { return none }

@@ -15,7 +15,7 @@ const most_bits_per_second = 40_000_000
 // A player seeks by decoding on from the last key picture.
 const pictures_per_key = 2 * frames_per_second
 
-// Pictures are large until they're encoded, so no more than this many wait their turn.
+// Pictures are large until they're encoded, so no more than this many are left waiting.
 const longest_queue = 4
 
 // How the open encoder is getting on.
@@ -23,7 +23,7 @@ var queued = 0
 var chunks = List<EncodedVideoChunk>()
 var has_failed = false
 
-pub type Encoder { browsers: VideoEncoder, format: Format }
+pub type Encoder { video_encoder: VideoEncoder, format: Format }
 
 fn settings_for(movie: Movie) -> VideoEncoderConfig {
   (width, height) = (movie.format.width, movie.format.height)
@@ -52,14 +52,14 @@ pub fn open(movie: Movie) -> Encoder? {
   listeners = VideoEncoderInit()
   listeners.on_output(chunk => @chunks.push(chunk))
   listeners.on_error(_ => @has_failed = true)
-  browsers = VideoEncoder(listeners) catch _ { return none }
-  browsers.on_dequeue(_ => @queued = browsers.encode_queue_size)
-  browsers.configure(settings_for(movie)) catch _ { return none }
-  Encoder { browsers, format: movie.format }
+  video_encoder = VideoEncoder(listeners) catch _ { return none }
+  video_encoder.on_dequeue(_ => @queued = video_encoder.encode_queue_size)
+  video_encoder.configure(settings_for(movie)) catch _ { return none }
+  Encoder { video_encoder, format: movie.format }
 }
 
 pub fn Encoder.close(self) {
-  if @browsers.state != :closed { @browsers.close() }
+  if @video_encoder.state != :closed { @video_encoder.close() }
   encoder.chunks = []
 }
 
@@ -85,18 +85,18 @@ pub fn Encoder.add(self, picture: Size, planes: Uint8Array) -> Bool {
     return false
   }
 
-  @browsers.encode(frame, key_frame: picture % pictures_per_key == 0) catch _ {
+  @video_encoder.encode(frame, key_frame: picture % pictures_per_key == 0) catch _ {
     encoder.has_failed = true
   }
 
   frame.close()
-  encoder.queued = @browsers.encode_queue_size
+  encoder.queued = @video_encoder.encode_queue_size
   not encoder.has_failed
 }
 
 // Gives none if the encoder has failed, or has put any picture out of its place.
 pub fn Encoder.finish(self) -> Track? {
-  await @browsers.flush() catch _ { return none }
+  await @video_encoder.flush() catch _ { return none }
   var track = Track()
   for picture, chunk in encoder.chunks {
     if (chunk.timestamp * F64(frames_per_second) / 1e6).round() != F64(picture) { return none }

@@ -9,8 +9,8 @@ import ../geometry/layout { Layout, Reflection }
 import ../rules/cell { Shape }
 import ../rules/drawing { Mark }
 
-// A long repaint lets the browser take input after about this many dabs.
-const dabs_per_turn = 15_000
+// A long repaint is done in batches of about this many dabs, with time for input between them.
+const dabs_per_batch = 15_000
 
 pub type InkLayer {
   pub readonly sheet: Sheet,
@@ -41,8 +41,8 @@ pub spec fn InkLayer.shows(self, scene: Scene) -> Bool {
     and @counts == scene.layout.reflections.map(reflection => scene.count_shown(reflection))
 }
 
-// Does one turn of painting, from the middle outward. Returns false if there's more to do.
-pub fn InkLayer.paint_some(edit self, scene: Scene, density: F64) -> Bool {
+// Paints one batch, from the middle outward. Returns false if there's more to do.
+pub fn InkLayer.paint_batch(edit self, scene: Scene, density: F64) -> Bool {
   claim if result { @shows(scene) and InkLayer.catch_up returned true }
   claim @layout == scene.layout or identical(@layout, some(scene.layout))
 
@@ -86,7 +86,7 @@ fn InkLayer.catch_up(edit self, reflections: [Reflection], counts: [Size]) -> Bo
   for i, reflection in reflections {
     invariant paint_dabs.calls.size == i
 
-    if painted > dabs_per_turn { return false }
+    if painted > dabs_per_batch { return false }
     paint_dabs(@sheet, reflection, @dabs[@counts[i]..counts[i]])
     painted += counts[i] - @counts[i]
     @counts[i] = counts[i]

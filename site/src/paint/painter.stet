@@ -9,7 +9,8 @@ import ./sparks
 // The glow is a small, blurred picture of the ink, with this many pixels to a unit of the plane.
 const glow_scale = 40.0
 
-const turns_unseen = 10
+// A long repaint shows what it has so far after this many batches of ink.
+const batches_per_showing = 10
 
 pub type Painter { pub readonly sheet: Sheet, ink: InkLayer, glow: Sheet }
 
@@ -23,8 +24,8 @@ pub fn Painter.paint(edit self, scene: Scene, density: F64) -> Bool {
   claim if result { @ink.shows(scene) }
 
   var is_complete = false
-  for _ in 0..turns_unseen {
-    is_complete = @ink.paint_some(scene, density)
+  for _ in 0..batches_per_showing {
+    is_complete = @ink.paint_batch(scene, density)
     if is_complete { break }
     await sleep(0ms)
   }
@@ -33,11 +34,11 @@ pub fn Painter.paint(edit self, scene: Scene, density: F64) -> Bool {
   is_complete
 }
 
-// Does one turn of painting, for a canvas that nobody sees. Returns false if there's more to do.
-pub fn Painter.paint_turn(edit self, scene: Scene, density: F64) -> Bool {
+// Paints one batch, for a canvas that nobody sees. Returns false if there's more to do.
+pub fn Painter.paint_batch(edit self, scene: Scene, density: F64) -> Bool {
   claim if result { @ink.shows(scene) }
 
-  if not @ink.paint_some(scene, density) { return false }
+  if not @ink.paint_batch(scene, density) { return false }
   @compose(scene, density)
   true
 }

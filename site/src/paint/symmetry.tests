@@ -128,6 +128,6 @@ test "copies have the same color just if the routes that win their ties have the
   tab.press_in("Frame", "end")
   images = images_of_drop(shape, all_tied, 80.0)
   colors = images.map(((_, spot)) => color_at(tab, spot))
-  turns = images.map(((image, _)) => image.tint.floor_mod(360))
-  expect colors.map(color => colors.find(color)) == turns.map(turn => turns.find(turn))
+  tints = images.map(((image, _)) => image.tint.floor_mod(360))
+  expect colors.map(color => colors.find(color)) == tints.map(tint => tints.find(tint))
 }

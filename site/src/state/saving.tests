@@ -89,7 +89,7 @@ test "the picture has all of every line in every copy, and nothing else" {
   expect_whole_picture(Pattern { shape, zoom, drawing: scribble() })
 }
 
-test "the picture of the largest drawing is complete, though it takes many turns to paint" {
+test "the picture of the largest drawing is complete, though it takes many batches to paint" {
   set_time_limit(120s)
   var drawing = Drawing()
 

@@ -43,6 +43,8 @@ pub view MovieDialog(offered: Movie) {
 }
 
 view Still() {
+  // A browser wipes every canvas when its GPU is reset. This is the canvas's key, so each wipe
+  // makes a new one, which is painted from the start.
   var wipes = 0
 
   fn keep_painted(canvas: HTMLCanvasElement) {
