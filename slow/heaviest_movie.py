@@ -10,23 +10,25 @@ import time
 
 sys.path.insert(0, os.path.join(os.path.dirname(__file__), "..", "test"))
 import chromium
+import links
 import movies
+from links import Glass, Kaleidoscope
 
 # It has the most cells, and with no delays they're all shining in every picture.
-SMALLEST_TRIANGLE = [0, 40, 0, 30, 0, -20, 0, 0, 0, 0]
+SMALLEST_TRIANGLE = Kaleidoscope(links.TRIANGLE, size=40, a=Glass(tint=30), b=Glass(tint=-20))
 
 # A hand makes about one mark in a frame. Ten in a frame takes a made-up link.
 DRAWINGS = {
-    "inside": movies.loops(12_000, 11_970, 200, movies.BOLD),
-    "sweeping": movies.loops(12_000, 11_970, 6000, movies.BOLD),
-    "crammed": movies.loops(12_000, 1170, 6000, movies.BOLD),
+    "inside": links.loops(count=12_000, last_frame=11_970, reach=200, brush=links.BOLD),
+    "sweeping": links.loops(count=12_000, last_frame=11_970, reach=6000, brush=links.BOLD),
+    "crammed": links.loops(count=12_000, last_frame=1170, reach=6000, brush=links.BOLD),
 }
 
 
 def find_faults(open_tab):
     signal.alarm(0)
     for name in sys.argv[1:] or DRAWINGS:
-        tab = open_tab(movies.link(SMALLEST_TRIANGLE, DRAWINGS[name]), movies.HELPERS)
+        tab = open_tab(links.link_to(SMALLEST_TRIANGLE, DRAWINGS[name]), movies.HELPERS)
         tab.evaluate("slide('Frame', 0), nextPaint()")
         start = time.monotonic()
         size, shape = tab.evaluate("make('Wide').then(async ({ file }) => [file.size, (await play(file)).shape])")

@@ -1,5 +1,4 @@
 """Drives the built site in Chromium, for the scripts that do what a page test can't."""
-import base64
 import fcntl
 import functools
 import http.server
@@ -32,40 +31,6 @@ function click(name) {
 
 const toasts = () => [...document.querySelectorAll(".toast")].map(it => it.textContent)
 """
-
-
-def link_to(steps):
-    """A link to a triangle, with a mark for each (x, y) step. pattern_code.stet has the format."""
-    numbers = [1, 0, 100, 24, -40, 0, -10, 0, 0, 0, 0, len(steps)]
-    gold_move = 22
-    for x, y in steps:
-        numbers += [gold_move, x, y, 1]
-    return link_of(numbers)
-
-
-def link_of(numbers):
-    code = bytearray()
-    for number in numbers:
-        while not -64 <= number < 64:
-            code.append(number & 127 | 128)
-            number >>= 7
-        code.append(number & 127)
-    return "#" + base64.urlsafe_b64encode(code).decode().rstrip("=")
-
-
-def marks_in(code):
-    """Each mark of a pattern's code, as (x, y, touch)."""
-    numbers, number, shift = [], 0, 0
-    for byte in base64.urlsafe_b64decode(code + "=="):
-        number, shift = number | (byte & 127) << shift, shift + 7
-        if byte < 128:
-            numbers.append(number - (1 << shift) if byte & 64 else number)
-            number = shift = 0
-    marks, x, y = [], 0, 0
-    for at in range(12, len(numbers), 4):
-        x, y = x + numbers[at + 1], y + numbers[at + 2]
-        marks.append((x, y, ["down", "move", "up"][numbers[at] % 3]))
-    return marks
 
 
 class QuietHandler(http.server.SimpleHTTPRequestHandler):

@@ -3,6 +3,8 @@
 import itertools
 
 import chromium
+import links
+from links import DOWN, MOVE, UP
 
 BITS = {"left": 1, "right": 2, "middle": 4}
 
@@ -24,7 +26,7 @@ def drawn_by(tab, steps, pointer="mouse"):
         buttons = sum(BITS[button] for button in held)
         tab.call("Input.dispatchMouseEvent", x=x, y=y, buttons=buttons, pointerType=pointer, **event)
     code = tab.evaluate("nextPaint().then(() => localStorage.kaleidoscope)")
-    return [(x // 5, y // 5, touch) for x, y, touch in chromium.marks_in(code)]
+    return [(mark.x // 5, mark.y // 5, mark.touch) for mark in links.marks_in(code)]
 
 
 def expected_marks(changes):
@@ -34,15 +36,15 @@ def expected_marks(changes):
     for down, up in zip(lefts[::2], lefts[1::2]):
         is_other_held = down % 2 == 1
         if not is_other_held:
-            moves = [(10 * i, 0, "move") for i in range(down + 1, up + 1)]
-            marks += [(10 * down, 0, "down"), *moves, (10 * up, 0, "up")]
+            moves = [(10 * i, 0, MOVE) for i in range(down + 1, up + 1)]
+            marks += [(10 * down, 0, DOWN), *moves, (10 * up, 0, UP)]
     return marks
 
 
 def find_faults(open_tab):
     tab = open_tab(script="addEventListener('contextmenu', event => event.preventDefault())")
     marks = drawn_by(tab, ["left", (20, 0), "right", "left", (0, -60), "right"])
-    if marks != [(0, 0, "down"), (20, 0, "move"), (20, 0, "up")]:
+    if marks != [(0, 0, DOWN), (20, 0, MOVE), (20, 0, UP)]:
         yield f"letting go of the left button before the right drew {marks}"
 
     # Two buttons go down and up in every order, with a move after each change. A pen's tip is its

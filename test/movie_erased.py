@@ -4,6 +4,7 @@
 A page test can't decode a movie, so this drives the built site in Chromium.
 """
 import chromium
+import links
 import movies
 
 HELPERS = movies.HELPERS + """
@@ -31,12 +32,16 @@ async function check() {
 }
 """
 
-FOUR_DROPS = [(movies.ROSE, -200, 0, 0), (movies.GOLD, 0, -200, 40), (movies.ROSE, 200, 0, 100), (movies.SKY, 0, 200, 130)]
+FOUR_DROPS = [
+    *links.drop(x=-200, frame=0, ink=links.ROSE),
+    *links.drop(y=-200, frame=40, ink=links.GOLD),
+    *links.drop(x=200, frame=100, ink=links.ROSE),
+    *links.drop(y=200, frame=130, ink=links.SKY),
+]
 
 
 def find_faults(open_tab):
-    marks = [(ink, movies.BOLD, touch, *place) for ink, *place in FOUR_DROPS for touch in (movies.DOWN, movies.UP)]
-    yield from open_tab(movies.link(movies.SLOW_SQUARE, marks), HELPERS).evaluate("check()")
+    yield from open_tab(links.link_to(movies.SLOW_SQUARE, FOUR_DROPS), HELPERS).evaluate("check()")
 
 
 chromium.run(find_faults)

@@ -6,6 +6,7 @@ A page test's step waits for the whole movie, so this drives the built site in C
 import time
 
 import chromium
+import links
 import movies
 
 HELPERS = movies.HELPERS + """
@@ -44,7 +45,7 @@ NO_TIMERS = "setTimeout = setInterval = () => 0"
 
 def check_changes(tab):
     tab.evaluate("startPartway('Square').then(() => click('Surprise me'))")
-    surprise = chromium.marks_in(tab.evaluate("nextPaint().then(stored)"))
+    surprise = links.marks_in(tab.evaluate("nextPaint().then(stored)"))
     for kind, x in [("mousePressed", 780), ("mouseMoved", 820), ("mouseReleased", 820)]:
         tab.call("Input.dispatchMouseEvent", type=kind, x=x, y=400, button="left", buttons=int(kind != "mouseReleased"))
     tab.resize(900, 700)
@@ -53,7 +54,7 @@ def check_changes(tab):
     if not tab.evaluate("isMaking() && !document.querySelector('dialog')"):
         yield "v offered a second movie, or the first had ended"
     yield from tab.evaluate("expectTwoDrops('after changes', '720 by 720').then(() => faults)")
-    if tab.evaluate("stored()") != drawn or chromium.marks_in(drawn)[:-3] != surprise:
+    if tab.evaluate("stored()") != drawn or links.marks_in(drawn)[:-3] != surprise:
         yield "the surprise and the line aren't as they were left"
 
 
@@ -75,8 +76,9 @@ def find_faults(open_tab):
     yield from check_changes(open_tab(two_drops, HELPERS))
     yield from open_tab(two_drops, HELPERS).evaluate("checkCancel()")
 
-    # Its first picture takes several turns to paint.
-    yield from check_hidden(open_tab(movies.link(movies.SLOW_SQUARE, movies.loops(1500, 0, 300, movies.FINE)), HELPERS))
+    # Its first picture takes several batches to paint.
+    all_at_once = links.loops(count=1500, last_frame=0, reach=300, brush=links.FINE)
+    yield from check_hidden(open_tab(links.link_to(movies.SLOW_SQUARE, all_at_once), HELPERS))
 
 
 chromium.run(find_faults)

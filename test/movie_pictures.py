@@ -4,7 +4,9 @@
 A page test can't decode a movie, so this drives the built site in Chromium.
 """
 import chromium
+import links
 import movies
+from links import Glass, Kaleidoscope
 
 HELPERS = movies.HELPERS + """
 async function checkDrop() {
@@ -92,8 +94,8 @@ async function checkAgainstStage(format, speed, moving, resting, mostBlur) {
 }
 """
 
-TINTED_TRIANGLE = [0, 100, 9, -40, 2, 25, 0, 0, 0, 0]
-TINTED_WEDGE = [7, 150, 5, 30, 3, 0, 0, 0, 0, 0]
+TINTED_TRIANGLE = Kaleidoscope(links.TRIANGLE, a=Glass(delay=9, tint=-40), b=Glass(delay=2, tint=25))
+TINTED_WEDGE = Kaleidoscope(links.wedge(petals=7), size=150, a=Glass(delay=5, tint=30), b=Glass(delay=3))
 
 
 def find_faults(open_tab):
@@ -106,13 +108,13 @@ def find_faults(open_tab):
     yield from check(movies.drops(0), (390, 800, 2), "checkPhone()")
     yield from check(movies.drops(0, 1131), (1280, 800), "checkSpedUp()")
 
-    fine_lines = movies.loops(200, 60, 300, movies.FINE)
+    fine_lines = links.loops(count=200, last_frame=60, reach=300, brush=links.FINE)
     for kaleidoscope, name, window in [(TINTED_TRIANGLE, "Tall", (720, 1280)), (TINTED_WEDGE, "Wide", (1280, 720))]:
-        yield from check(movies.link(kaleidoscope, fine_lines), window, f"checkAgainstStage('{name}', 1, [1, 30, 61], [], 2.5)")
+        yield from check(links.link_to(kaleidoscope, fine_lines), window, f"checkAgainstStage('{name}', 1, [1, 30, 61], [], 2.5)")
 
     # Picture 1,140 is at 19 seconds.
-    largest = movies.link(movies.SLOW_SQUARE, movies.loops(12_000, 10_800, 340, movies.FINE))
-    yield from check(largest, (720, 720), "checkAgainstStage('Square', 10, [], [1140], 5)")
+    largest = links.loops(count=12_000, last_frame=10_800, reach=340, brush=links.FINE)
+    yield from check(links.link_to(movies.SLOW_SQUARE, largest), (720, 720), "checkAgainstStage('Square', 10, [], [1140], 5)")
 
 
 chromium.run(find_faults)

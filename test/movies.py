@@ -1,7 +1,5 @@
-"""Patterns to film, and the steps that make a movie and read it back, for the movies' scripts."""
-import math
-
-import chromium
+"""A pattern to film, and the steps that make a movie and read it back, for the movies' scripts."""
+import links
 
 HELPERS = """
 const faults = []
@@ -118,32 +116,10 @@ async function expectDrops(when, file, shape, speed, pictures = [0, 19, 20, 39, 
 }
 """
 
-SLOW_SQUARE = [1, 100, 20, 0, 0, 0, 0, 0, 0, 0]
-DOWN, MOVE, UP = range(3)
-FINE, MEDIUM, BOLD = range(3)
-ROSE, GOLD, SKY = 0, 2, 5
-
-
-def link(kaleidoscope, marks):
-    """Each mark is (ink, brush, touch, x, y, frame). pattern_code.stet has the format."""
-    numbers, before = [1, *kaleidoscope, len(marks)], (0, 0, 0)
-    for ink, brush, touch, *place in marks:
-        numbers += [(ink * 3 + brush) * 3 + touch, *(now - then for now, then in zip(place, before))]
-        before = place
-    return chromium.link_of(numbers)
+# It's the kaleidoscope that `copiesOfDrop` describes.
+SLOW_SQUARE = links.Kaleidoscope(links.SQUARE, a=links.Glass(delay=20))
 
 
 def drops(*frames):
-    return link(SLOW_SQUARE, [(GOLD, BOLD, touch, 0, 0, at) for at in frames for touch in (DOWN, UP)])
-
-
-def loops(count, last_frame, reach, brush, turn=0.1):
-    """Strokes of 100 marks in all the inks, which stay within `reach` of the middle."""
-    return [
-        (
-            i // 100 % 7, brush, MOVE if i % 100 else DOWN,
-            round(reach * math.sin(1.1 * turn * i)), round(reach * math.sin(0.731 * turn * i + 1)),
-            last_frame * i // (count - 1),
-        )
-        for i in range(count)
-    ]
+    """A link to that square, with a drop in its middle at each of the frames."""
+    return links.link_to(SLOW_SQUARE, [mark for frame in frames for mark in links.drop(frame=frame)])

@@ -6,6 +6,8 @@ A browser does that when its GPU is reset, as it may be on waking from sleep. A 
 reach the canvases that are off the screen, so this drives the built site in Chromium.
 """
 import chromium
+import links
+from links import Glass, Kaleidoscope, Mark
 
 # `wipe` does what the HTML standard says of a lost context.
 HELPERS = """
@@ -151,9 +153,16 @@ const everyWay = Object.fromEntries(
 )
 """
 
+TRIANGLE = Kaleidoscope(links.TRIANGLE, a=Glass(delay=24, tint=-40), b=Glass(tint=-10))
 
-def zigzag(marks):
-    return chromium.link_to([(20 if i // 10 % 2 else -20, 1 if i % 20 == 0 else 0) for i in range(marks)])
+
+def zigzag(count):
+    """A link to one line that goes to and fro, with a mark in each frame."""
+    marks, x = [], 0
+    for i in range(count):
+        x += 20 if i // 10 % 2 else -20
+        marks.append(Mark(x, y=i // 20 + 1, frame=i + 1, touch=links.MOVE, ink=links.GOLD, brush=links.MEDIUM))
+    return links.link_to(TRIANGLE, marks)
 
 
 def find_faults(open_tab):
