@@ -30,6 +30,11 @@ function click(name) {
 }
 
 const toasts = () => [...document.querySelectorAll(".toast")].map(it => it.textContent)
+
+// Each file that the page has saved.
+const files = []
+const createObjectURL = URL.createObjectURL
+URL.createObjectURL = file => (files.push(file), createObjectURL(file))
 """
 
 
@@ -110,6 +115,13 @@ class Tab:
     def press(self, key):
         for kind in ["keyDown", "keyUp"]:
             self.call("Input.dispatchKeyEvent", type=kind, key=key)
+
+    def draw(self, points):
+        """Draws a line with the mouse, through points that are in the window's pixels."""
+        first, *rest = points
+        events = [("mousePressed", first), *(("mouseMoved", it) for it in rest), ("mouseReleased", points[-1])]
+        for kind, (x, y) in events:
+            self.call("Input.dispatchMouseEvent", type=kind, x=x, y=y, button="left", buttons=int(kind != "mouseReleased"))
 
     def hide(self):
         """Opens another tab in front of this one."""

@@ -3,50 +3,18 @@
 
 A page test can't reach the encoder or the canvases that are off the screen.
 """
+import canvases
 import chromium
 import movies
 
-HELPERS = movies.HELPERS + """
-const contexts = new Set()
-const getContext = HTMLCanvasElement.prototype.getContext
-HTMLCanvasElement.prototype.getContext = function (...args) {
-  const context = getContext.apply(this, args)
-  contexts.add(context)
-  return context
-}
-
-function wipe(wiped) {
-  wiped.forEach(it => it.reset())
-  wiped.forEach(it => it.canvas.dispatchEvent(new Event("contextrestored")))
-}
-
-// Runs `act` in place of one later call of a method. It's given that call, and the receiver.
-function at(count, type, method, act) {
-  const original = type.prototype[method]
-  type.prototype[method] = function (...args) {
-    const call = () => original.apply(this, args)
-    if (--count) return call()
-    type.prototype[method] = original
-    return act(call, this)
-  }
-}
-
-const before = (count, type, method) => act => at(count, type, method, call => (act(), call()))
-const afterPicture = (count, act) => before(count, VideoEncoder, "encode")(act)
+HELPERS = movies.HELPERS + canvases.HELPERS + """
+const afterPicture = (count, act) => before(count, VideoEncoder, "encode", act)
 
 // The ripple has 70 pictures before it rests.
 const moments = {
   "after the first picture": act => afterPicture(1, act),
-  "as the layers are put together": act => afterPicture(25, () => before(2, CanvasRenderingContext2D, "drawImage")(act)),
-  "as the last frame is read": act => afterPicture(70, () => before(1, CanvasRenderingContext2D, "getImageData")(act)),
-}
-
-// A movie makes three canvases, and a browser may lose only those that were on the GPU.
-const newest = back => [...contexts].at(-back)
-const losses = {
-  "all wiped": () => wipe([...contexts]),
-  "lost for good": () => [1, 2, 3].map(newest).forEach(it => (it.reset(), (it.isContextLost = () => true))),
-  ...Object.fromEntries([1, 2, 3].map(back => [`canvas ${back} wiped`, () => wipe([newest(back)])])),
+  "as the layers are put together": act => afterPicture(25, () => before(2, CanvasRenderingContext2D, "drawImage", act)),
+  "as the last frame is read": act => afterPicture(70, () => before(1, CanvasRenderingContext2D, "getImageData", act)),
 }
 
 let tellError
@@ -58,24 +26,20 @@ VideoEncoder = class extends VideoEncoder {
 }
 
 const refuse = () => { throw new DOMException("It broke.", "InvalidStateError") }
-const breakDown = (call, encoder) => (encoder.close(), setTimeout(tellError))
+const breakDown = encoder => (encoder.close(), setTimeout(tellError))
 const disturbances = {
-  ...Object.fromEntries(
-    Object.entries(moments).flatMap(([when, at]) =>
-      Object.entries(losses).map(([what, act]) => [`${what} ${when}`, () => at(act)])
-    )
-  ),
-  "the settings are refused": () => at(1, VideoEncoder, "configure", refuse),
-  "the encoder breaks down": () => at(30, VideoEncoder, "encode", breakDown),
-  "it breaks down at the end": () => at(190, VideoEncoder, "encode", breakDown),
-  "it breaks down when it's full": () => at(30, VideoEncoder, "encode", (call, encoder) => {
+  ...lossesAt(moments),
+  "the settings are refused": () => insteadOf(1, VideoEncoder, "configure", refuse),
+  "the encoder breaks down": () => insteadOf(30, VideoEncoder, "encode", breakDown),
+  "it breaks down at the end": () => insteadOf(190, VideoEncoder, "encode", breakDown),
+  "it breaks down when it's full": () => insteadOf(30, VideoEncoder, "encode", encoder => {
     Object.defineProperty(encoder, "encodeQueueSize", { value: 99 })
     setTimeout(tellError, 300)
   }),
-  "a picture is dropped": () => at(30, VideoEncoder, "encode", () => {}),
-  "the last picture is dropped": () => at(190, VideoEncoder, "encode", () => {}),
-  "the pixels can't be read": () => at(30, CanvasRenderingContext2D, "getImageData", refuse),
-  "a chunk can't be read": () => at(30, EncodedVideoChunk, "copyTo", refuse),
+  "a picture is dropped": () => insteadOf(30, VideoEncoder, "encode", () => {}),
+  "the last picture is dropped": () => insteadOf(190, VideoEncoder, "encode", () => {}),
+  "the pixels can't be read": () => insteadOf(30, CanvasRenderingContext2D, "getImageData", refuse),
+  "a chunk can't be read": () => insteadOf(30, EncodedVideoChunk, "copyTo", refuse),
 }
 
 async function checkFailures() {
@@ -104,7 +68,7 @@ async function checkStill() {
   const hasDrop = () => hasInk(pixelsOf(document.querySelector("dialog canvas"), 360, 360), -129.6, 0)
   await nextPaint()
   await until(hasDrop)
-  wipe([...contexts])
+  wipe()
   await until(hasDrop)
 }
 

@@ -46,8 +46,7 @@ NO_TIMERS = "setTimeout = setInterval = () => 0"
 def check_changes(tab):
     tab.evaluate("startPartway('Square').then(() => click('Surprise me'))")
     surprise = links.marks_in(tab.evaluate("nextPaint().then(stored)"))
-    for kind, x in [("mousePressed", 780), ("mouseMoved", 820), ("mouseReleased", 820)]:
-        tab.call("Input.dispatchMouseEvent", type=kind, x=x, y=400, button="left", buttons=int(kind != "mouseReleased"))
+    tab.draw([(780, 400), (820, 400)])
     tab.resize(900, 700)
     tab.press("v")
     drawn = tab.evaluate("nextPaint().then(stored)")

@@ -8,10 +8,6 @@ const pause = ms => new Promise(done => setTimeout(done, ms))
 const textOf = selector => document.querySelector(selector)?.textContent
 const isMaking = () => [...document.querySelectorAll("[aria-busy=true]")].some(it => /movie/.test(it.textContent))
 
-const files = []
-const createObjectURL = URL.createObjectURL
-URL.createObjectURL = file => (files.push(file), createObjectURL(file))
-
 // Gives the length that the dialog said.
 async function start(format) {
   click("Save movie")

@@ -29,19 +29,13 @@ async function finishedPicture() {
 """
 
 
-def draw_line(tab, y):
-    for kind, x in [("mousePressed", 780), ("mouseMoved", 800), ("mouseMoved", 820), ("mouseReleased", 820)]:
-        buttons = 0 if kind == "mouseReleased" else 1
-        tab.call("Input.dispatchMouseEvent", type=kind, x=x, y=y, button="left", buttons=buttons)
-    tab.evaluate("nextPaint().then(() => until(hasFinished))")
-
-
 def find_faults(open_tab):
     tab = open_tab(script=HELPERS)
 
     # The second link has to take the first one's place.
     for y in [400, 420]:
-        draw_line(tab, y)
+        tab.draw([(780, y), (800, y), (820, y)])
+        tab.evaluate("nextPaint().then(() => until(hasFinished))")
         tab.evaluate("click('Copy link'), until(() => toasts().length).then(nextPaint)")
         (message,) = tab.evaluate("toasts()")
         link = tab.evaluate("click('Dismiss'), location.hash")

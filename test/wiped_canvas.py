@@ -5,36 +5,12 @@ wipes the page's canvases.
 A browser does that when its GPU is reset, as it may be on waking from sleep. A page test can't
 reach the canvases that are off the screen, so this drives the built site in Chromium.
 """
+import canvases
 import chromium
 import links
 from links import Glass, Kaleidoscope, Mark
 
-# `wipe` does what the HTML standard says of a lost context.
-HELPERS = """
-const contexts = new Set()
-const getContext = HTMLCanvasElement.prototype.getContext
-HTMLCanvasElement.prototype.getContext = function (...args) {
-  const context = getContext.apply(this, args)
-  contexts.add(context)
-  return context
-}
-
-function lose(context) {
-  context.isContextLost = () => true
-  context.canvas.dispatchEvent(new Event("contextlost", { cancelable: true }))
-  context.reset()
-}
-
-function restore(context) {
-  delete context.isContextLost
-  context.canvas.dispatchEvent(new Event("contextrestored"))
-}
-
-function wipe(wiped = [...contexts]) {
-  wiped.forEach(lose)
-  wiped.forEach(restore)
-}
-
+HELPERS = canvases.HELPERS + """
 function inkedPixels() {
   const canvas = document.querySelector("canvas")
   const { data } = canvas.getContext("2d").getImageData(0, 0, canvas.width, canvas.height)
@@ -48,7 +24,7 @@ async function seek(frame) {
   await nextPaint()
 }
 
-// Where a line was painted in two turns, a few pixels at the joint get two coats.
+// Where a line was painted in two batches, a few pixels at the joint get two coats.
 const hasInk = expected => Math.abs(inkedPixels() - expected) < expected / 100
 
 async function checkStage() {
@@ -79,10 +55,6 @@ async function checkStage() {
   await expectInk("wiped twice as the frame changes", finished)
   return faults
 }
-
-const files = []
-const createObjectURL = URL.createObjectURL
-URL.createObjectURL = file => (files.push(file), createObjectURL(file))
 
 // Gives the checksum of each file that's saved, and each message that's shown.
 async function save(disturb = () => {}) {
@@ -121,36 +93,12 @@ async function checkSaves(disturbances) {
 
 const soon = { "wiped after 0.2 s": () => setTimeout(wipe, 200) }
 
-// Runs `act` just before the next call of a method.
-function before(type, method, act) {
-  const original = type.prototype[method]
-  type.prototype[method] = function (...args) {
-    type.prototype[method] = original
-    act()
-    return original.apply(this, args)
-  }
-}
-
 const moments = {
-  "after the first turn of ink": act => before(CanvasRenderingContext2D, "stroke", () => queueMicrotask(act)),
-  "as the layers are put together": act => before(CanvasRenderingContext2D, "drawImage", act),
-  "just before it's encoded": act => before(HTMLCanvasElement, "toBlob", act),
-  "while it's encoded": act => before(HTMLCanvasElement, "toBlob", () => queueMicrotask(act)),
+  "after the first batch of ink": act => before(1, CanvasRenderingContext2D, "stroke", () => queueMicrotask(act)),
+  "as the layers are put together": act => before(1, CanvasRenderingContext2D, "drawImage", act),
+  "just before it's encoded": act => before(1, HTMLCanvasElement, "toBlob", act),
+  "while it's encoded": act => before(1, HTMLCanvasElement, "toBlob", () => queueMicrotask(act)),
 }
-
-// A save makes three canvases, and a browser may lose only those that were on the GPU.
-const newest = back => [...contexts].at(-back)
-const losses = {
-  "all wiped": () => wipe(),
-  "lost for good": () => [1, 2, 3].map(newest).forEach(lose),
-  ...Object.fromEntries([1, 2, 3].map(back => [`canvas ${back} wiped`, () => wipe([newest(back)])])),
-}
-
-const everyWay = Object.fromEntries(
-  Object.entries(moments).flatMap(([when, at]) =>
-    Object.entries(losses).map(([what, act]) => [`${what} ${when}`, () => at(act)])
-  )
-)
 """
 
 TRIANGLE = Kaleidoscope(links.TRIANGLE, a=Glass(delay=24, tint=-40), b=Glass(tint=-10))
@@ -168,7 +116,7 @@ def zigzag(count):
 def find_faults(open_tab):
     yield from open_tab(script=HELPERS).evaluate("checkStage()")
     yield from open_tab(zigzag(3000), HELPERS).evaluate("checkSaves(soon)")
-    yield from open_tab(zigzag(400), HELPERS).evaluate("checkSaves(everyWay)")
+    yield from open_tab(zigzag(400), HELPERS).evaluate("checkSaves(lossesAt(moments))")
 
 
 chromium.run(find_faults)
