@@ -1,8 +1,28 @@
 // The page as a whole: its shapes, mirrors and pen. README.md says where other tests go.
-import test_tabs { css, role, wait }
+import test_tabs { css, open_tab, role, wait }
 import ./helpers { color_at, draw, drop, finger_down, has_ink, in_a, in_b, in_c, open_page }
 
 with test_tabs
+
+// state/filming.tests and state/saving.tests have its last step.
+test "README.md's example goes as it says" {
+  set_time_limit(120s)
+  tab = open_tab("/")
+  tab.set_frame_rate(20)
+  expect tab.texts(css(".letter.slow")) == ["A"] and tab.value("Delay of mirror A") == "24"
+  tab.press_in("Delay of mirror B", "end")
+  expect tab.texts(css(".letter.slow")) == ["A", "B"] and tab.is_visible("60 frames")
+  draw(tab, [drop])
+  for _ in ["as it's drawn", "as it's replayed"] {
+    wait(200ms)
+    expect [drop, in_c, in_a, in_b].map(spot => has_ink(tab, spot)) == [true, true, false, false]
+    wait(700ms)
+    expect has_ink(tab, in_a) and not has_ink(tab, in_b)
+    wait(200ms)
+    expect has_ink(tab, in_b)
+    tab.click("Replay")
+  }
+}
 
 test "a drop shows at once in the quick mirrors, and later in the slow one" {
   tab = open_page()
