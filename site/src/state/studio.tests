@@ -57,12 +57,12 @@ test "undo goes back 200 steps, and no more" {
   tab.store(:local, Key.remembered.text, gold_drop)
   reload(tab)
   for step in 0..201 {
-    tab.click(if step % 2 == 0 { "Triangle" } else { "Square" })
+    tab.press_in(if step % 2 == 0 { "Triangle" } else { "Square" }, "enter")
   }
 
   for _ in 0..200 {
     expect tab.is_enabled("Undo")
-    tab.click("Undo")
+    tab.press("ctrl+z")
   }
 
   expect tab.is_disabled("Undo")
